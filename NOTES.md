@@ -1,0 +1,16 @@
+# Notes
+
+## Open questions about the spec
+- **When does the ground confirm?** SPEC.md doesn't say. Here it reports at the start and at the end of each contact that has an uplink, so a packet that's missed in one contact is repeated in a later one.
+- **Is a packet lost if it reached the ground, but was overwritten before the satellite heard so?** Here it isn't. It counts as confirmed, since the ground has it.
+- **What is "closest to overflowing"?** Here it's closest in time, going by the instrument's schedule, and not the fullest. A full store whose instrument is off can wait.
+- **What is a "better" division?** Here it loses fewer bytes in all, or as few with a lower peak in its fullest store. Every instrument's bytes count alike, but a protected store is never made to lose more.
+- **Can one instrument's packets differ in size?** Here they can't.
+
+## Rules that must always hold
+1. A protected store never erases a packet that the ground hasn't confirmed. When it's full it refuses new packets, and only then.
+2. No contact carries more bytes than its capacity.
+3. Every packet produced is counted exactly once, as confirmed, still stored, overwritten or refused, and every lost packet is in a reported range.
+4. A packet is confirmed only if the ground got it intact, as it was recorded.
+5. The link goes to the store that's closest to overflowing, and is never left idle while a packet that fits is waiting.
+6. A suggested division uses exactly the same memory, really does better, and never makes a protected store lose more.
