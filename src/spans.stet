@@ -1,0 +1,87 @@
+// Sets of packet numbers, kept as runs, so that a million packets cost no more than one.
+
+// The numbers from start up to end, which is left out.
+pub data Span { start: Int, end: Int } where 0 <= start <= end
+
+pub fn Span.size(self) -> Int { @end - @start }
+
+pub spec fn Span.has(self, number: Int) -> Bool { @start <= number < @end }
+
+// The runs are in order, and neither overlap nor touch.
+pub type Spans { pub readonly runs: List<Span>, pub readonly total: Int }
+  claim every run in @runs { run.start < run.end }
+  claim every i in 0..@runs.size {
+    every j in i + 1..@runs.size { @runs[i].end < @runs[j].start }
+  }
+  claim @total == @runs.sum(run => run.end - run.start)
+
+pub fn Spans.new() -> Spans { Spans { runs: [], total: 0 } }
+
+pub spec fn Spans.has(self, number: Int) -> Bool {
+  any run in @runs { run.has(number) }
+}
+
+pub spec fn Spans.lies_within(self, low: Int, high: Int) -> Bool {
+  every run in @runs { low <= run.start and run.end <= high }
+}
+
+// Adds numbers that are above all those in the set.
+pub fn Spans.add(edit self, span: Span) {
+  proved require @lies_within(0, span.start)
+  claim @total == old @total + span.size()
+  claim every number: Int { @has(number) == ((old self).has(number) or span.has(number)) }
+  claim every low: Int {
+    if (old self).lies_within(low, span.start) and low <= span.start { @lies_within(low, span.end) }
+  }
+
+  if span.size() == 0 { return }
+  @total += span.size()
+  if edit @runs.last() is some(last) and last.end == span.start {
+    last.end = span.end
+  } else {
+    @runs.push(span)
+  }
+}
+
+// Removes the lowest numbers, which have to be in the first run.
+pub fn Spans.remove_lowest(edit self, count: Int) {
+  proved require @runs.size > 0 and 0 < count <= @runs[0].size()
+  spec removed = Span { start: old @runs[0].start, end: old @runs[0].start + count }
+  claim @total == old @total - count
+  claim every number: Int {
+    @has(number) == ((old self).has(number) and not removed.has(number))
+  }
+
+  claim every high: Int {
+    if (old self).lies_within(0, high) { @lies_within(removed.end, high) }
+  }
+
+  @total -= count
+  if count == @runs[0].size() { _ = @runs.remove(0) } else { @runs[0].start += count }
+}
+
+// Moves every number that's below the limit to a set whose numbers are all lower still.
+pub fn Spans.move_below(edit self, limit: Int, edit lower: Spans) {
+  proved require every run in @runs { lower.lies_within(0, run.start) }
+  claim @total + lower.total == old @total + old lower.total
+  claim every number: Int { @has(number) == ((old self).has(number) and number >= limit) }
+  claim every number: Int {
+    lower.has(number) == ((old lower).has(number) or ((old self).has(number) and number < limit))
+  }
+
+  while @runs.first() is some(first) and first.start < limit {
+    invariant every run in @runs { lower.lies_within(0, run.start) }
+    invariant @total + lower.total == old @total + old lower.total
+    invariant every number: Int {
+      if number >= limit {
+        @has(number) == (old self).has(number) and lower.has(number) == (old lower).has(number)
+      } else {
+        (@has(number) or lower.has(number)) == ((old self).has(number) or (old lower).has(number))
+      }
+    }
+
+    moved = Span { start: first.start, end: min(first.end, limit) }
+    lower.add(moved)
+    @remove_lowest(moved.size())
+  }
+}
