@@ -21,18 +21,24 @@ pub spec fn Spans.has(self, number: Int) -> Bool {
   any run in @runs { run.has(number) }
 }
 
-pub spec fn Spans.lies_within(self, low: Int, high: Int) -> Bool {
-  every run in @runs { low <= run.start and run.end <= high }
+pub spec fn Spans.is_at_least(self, low: Int) -> Bool {
+  every run in @runs { low <= run.start }
+}
+
+pub spec fn Spans.is_below(self, high: Int) -> Bool {
+  every run in @runs { run.end <= high }
 }
 
 // Adds numbers that are above all those in the set.
 pub fn Spans.add(edit self, span: Span) {
-  proved require @lies_within(0, span.start)
+  proved require @is_below(span.start)
   claim @total == old @total + span.size()
   claim every number: Int { @has(number) == ((old self).has(number) or span.has(number)) }
   claim every low: Int {
-    if (old self).lies_within(low, span.start) and low <= span.start { @lies_within(low, span.end) }
+    if (old self).is_at_least(low) and low <= span.start { @is_at_least(low) }
   }
+
+  claim @is_below(span.end)
 
   if span.size() == 0 { return }
   @total += span.size()
@@ -52,8 +58,9 @@ pub fn Spans.remove_lowest(edit self, count: Int) {
     @has(number) == ((old self).has(number) and not removed.has(number))
   }
 
+  claim @is_at_least(removed.end)
   claim every high: Int {
-    if (old self).lies_within(0, high) { @lies_within(removed.end, high) }
+    if (old self).is_below(high) { @is_below(high) }
   }
 
   @total -= count
@@ -62,15 +69,35 @@ pub fn Spans.remove_lowest(edit self, count: Int) {
 
 // Moves every number that's below the limit to a set whose numbers are all lower still.
 pub fn Spans.move_below(edit self, limit: Int, edit lower: Spans) {
-  proved require every run in @runs { lower.lies_within(0, run.start) }
+  proved require every run in @runs { lower.is_below(run.start) }
   claim @total + lower.total == old @total + old lower.total
   claim every number: Int { @has(number) == ((old self).has(number) and number >= limit) }
   claim every number: Int {
     lower.has(number) == ((old lower).has(number) or ((old self).has(number) and number < limit))
   }
 
+  // The same facts for the ends of the runs, which is how callers bound a set.
+  claim @is_at_least(limit)
+  claim every low: Int {
+    if (old self).is_at_least(low) { @is_at_least(low) }
+  }
+
+  claim every high: Int {
+    if (old self).is_below(high) { @is_below(high) }
+  }
+
+  claim every low: Int {
+    if (old self).is_at_least(low) and (old lower).is_at_least(low) { lower.is_at_least(low) }
+  }
+
+  claim every high: Int {
+    if (old lower).is_below(high) and (limit <= high or (old self).is_below(high)) {
+      lower.is_below(high)
+    }
+  }
+
   while @runs.first() is some(first) and first.start < limit {
-    invariant every run in @runs { lower.lies_within(0, run.start) }
+    invariant every run in @runs { lower.is_below(run.start) }
     invariant @total + lower.total == old @total + old lower.total
     invariant every number: Int {
       if number >= limit {
@@ -84,4 +111,22 @@ pub fn Spans.move_below(edit self, limit: Int, edit lower: Spans) {
     lower.add(moved)
     @remove_lowest(moved.size())
   }
+}
+
+pub proof fn total_fits_between(spans: Spans, low: Int, high: Int) {
+  require low <= high, spans.is_at_least(low), spans.is_below(high)
+  claim spans.total <= high - low
+
+  runs_fit_between(spans.runs, low, high)
+}
+
+proof fn runs_fit_between(runs: [Span], low: Int, high: Int) {
+  require low <= high, every run in runs { low <= run.start and run.end <= high }
+  require every i in 0..runs.size {
+    every j in i + 1..runs.size { runs[i].end < runs[j].start }
+  }
+
+  claim runs.sum(run => run.end - run.start) <= high - low
+
+  if runs.last() is some(last) { runs_fit_between(runs[..runs.size - 1], low, last.start) }
 }

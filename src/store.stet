@@ -1,0 +1,163 @@
+// The pointers of one circular store, and the account of every packet that was offered to it.
+//
+// A packet's number counts all that the instrument produced, and its position counts only those
+// that the store accepted. Positions never wrap: the ring keeps one in slot `position % slots`.
+//
+//              released                  sent              recorded
+//   erased ...    | sent, but maybe missed | never yet sent |    ... free
+import ./spans { Span, Spans }
+
+pub type Mode = protected | overwrite
+
+pub type Store {
+  pub readonly mode: Mode,
+  pub readonly slots: Int,
+
+  pub readonly released: Int = 0,
+  pub readonly sent: Int = 0,
+  pub readonly recorded: Int = 0,
+
+  // The positions that were sent and haven't arrived. The satellite only learns of the missed ones
+  // at the ground's next report, which turns them into requests.
+  missed: Spans = Spans.new(),
+  requested: Spans = Spans.new(),
+
+  pub readonly produced: Int = 0,
+  pub readonly confirmed: Int = 0,
+
+  // These hold numbers. A store that overwrites refuses nothing, so its positions are numbers too.
+  pub readonly overwritten: Spans = Spans.new(),
+  pub readonly refused: Spans = Spans.new(),
+}
+  claim 0 <= @released <= @sent <= @recorded <= @released + @slots and @slots >= 1
+
+  // Every packet produced is confirmed, still stored, overwritten or refused.
+  claim @produced == @confirmed + @stored() + @overwritten.total + @refused.total
+
+  // The release pointer is never past a packet that the ground is still waiting for.
+  claim @missed.is_at_least(@released) and @requested.is_at_least(@released)
+
+  // A protected store has erased no more packets than the ground has confirmed.
+  claim if @mode is :protected { @overwritten.total == 0 and @released <= @confirmed }
+  claim if @mode is :overwrite { @refused.total == 0 }
+
+  claim @produced == @recorded + @refused.total
+  claim @missed.is_below(@next_to_send()) and @requested.is_below(@sent)
+  claim @overwritten.is_below(@released) and @refused.is_below(@produced)
+
+pub fn Store.new(mode: Mode, slots: Int) -> Store {
+  require slots >= 1
+
+  Store { mode, slots }
+}
+
+// Whether the packet at this position is on board, and the ground doesn't have it.
+pub spec fn Store.holds_unconfirmed(self, position: Int) -> Bool {
+  @missed.has(position) or @requested.has(position) or @sent <= position < @recorded
+}
+
+// How many packets are on board that the ground doesn't have.
+pub fn Store.stored(self) -> Int { @missed.total + @requested.total + @recorded - @sent }
+
+// How many slots are in use. A confirmed packet keeps its slot until it's released.
+pub fn Store.fill(self) -> Int { @recorded - @released }
+
+// The positions that go down next. Requested repeats are older than new data, so they go first.
+pub fn Store.waiting(self) -> Span {
+  if @requested.runs.first() is some(run) { run } else { Span { start: @sent, end: @recorded } }
+}
+
+pub fn Store.has_requests(self) -> Bool { not @requested.runs.is_empty() }
+
+spec fn Store.next_to_send(self) -> Int {
+  if @requested.runs.is_empty() { @sent } else { @requested.runs[0].start }
+}
+
+// Offers the store the instrument's next packets.
+pub fn Store.record(edit self, count: Int) {
+  require count >= 0
+  claim @produced == old @produced + count and @confirmed == old @confirmed
+
+  // A protected store erases nothing here, and refuses just the packets that it has no slot for.
+  claim if @mode is :protected {
+    @released == old @released and @fill() == min(old @fill() + count, @slots)
+  }
+
+  claim every position: Int {
+    if @mode is :protected and (old self).holds_unconfirmed(position) {
+      @holds_unconfirmed(position)
+    }
+  }
+
+  // Any other store takes them all, and erases no more than it must.
+  claim if @mode is :overwrite {
+    @recorded == old @recorded + count and @fill() == min(old @fill() + count, @slots)
+  }
+
+  // An unconfirmed packet that's erased is reported as overwritten, and no other packet is.
+  claim every position: Int {
+    @overwritten.has(position)
+      == (old @overwritten.has(position)
+        or (position < @released
+          and ((old self).holds_unconfirmed(position) or position >= old @recorded)))
+  }
+
+  excess = count - (@slots - @fill())
+  @produced += count
+  if excess <= 0 {
+    @recorded += count
+    return
+  }
+
+  match @mode {
+    :protected => {
+      @recorded += count - excess
+      @refused.add(Span { start: @produced - excess, end: @produced })
+    }
+    :overwrite => {
+      @recorded += count
+      @released += excess
+      @missed.move_below(@released, edit @overwritten)
+      @requested.move_below(@released, edit @overwritten)
+      if @sent < @released {
+        @overwritten.add(Span { start: @sent, end: @released })
+        @sent = @released
+      }
+    }
+  }
+}
+
+// Sends the first of the waiting packets, which either all arrive intact or are all missed.
+pub fn Store.send(edit self, count: Int, arrived: Bool) {
+  require 1 <= count <= @waiting().size()
+  spec first = old @waiting().start
+  claim @released == old @released and @recorded == old @recorded
+
+  // Only the packets that arrived are confirmed.
+  claim @confirmed == old @confirmed + if arrived { count } else { 0 }
+  claim every position: Int {
+    @holds_unconfirmed(position)
+      == ((old self).holds_unconfirmed(position)
+        and not (arrived and first <= position < first + count))
+  }
+
+  start = @waiting().start
+  if @has_requests() { @requested.remove_lowest(count) } else { @sent += count }
+  if arrived { @confirmed += count } else { @missed.add(Span { start, end: start + count }) }
+}
+
+// Acts on the ground's report: queues a repeat of each packet that it missed, and releases all
+// those before the first.
+pub fn Store.hear_report(edit self) {
+  claim every position: Int {
+    @holds_unconfirmed(position) == (old self).holds_unconfirmed(position)
+  }
+
+  // It releases all that it can.
+  claim @released == @recorded or @holds_unconfirmed(@released)
+
+  @requested.move_below(@sent, edit @missed)
+  swap(edit @missed, edit @requested)
+  @released = if @requested.runs.first() is some(run) { run.start } else { @sent }
+  proof spans.total_fits_between(@requested, @released, @sent)
+}
