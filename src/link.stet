@@ -1,0 +1,79 @@
+// The downlink during one contact. It sends packets back to back, and its clock counts bit times
+// from the contact's start, so that no rounding can add to its capacity.
+import ./packet { PacketSize }
+import ./schedule { Rate }
+import ./spans { Span }
+
+pub data Contact { station: Text, time: Span, rate: Rate, has_uplink: Bool }
+  where time.start < time.end
+
+// In bytes.
+pub fn Contact.capacity(self) -> Int { @time.size() * @rate / 8 }
+
+// Packets that go down one after another, and either all meet a fade or all miss it.
+pub data Burst { count: Int, is_faded: Bool }
+
+pub type Link {
+  pub readonly time: Span,
+  pub readonly rate: Rate,
+  fades: List<Span>,  // Those that aren't over yet, in bit times, with the next one last.
+  free_at: Int = 0,
+  second_ends_at: Int = 0,
+  pub readonly carried: Int = 0,  // In bytes.
+}
+  // No contact carries more bytes than its capacity.
+  claim @carried * 8 <= (@time.end - @time.start) * @rate
+
+  claim 0 <= @carried * 8 <= @free_at
+
+// The fades are in seconds, in order and apart. Those outside the contact don't matter.
+pub fn Link.new(contact: Contact, fades: [Span]) -> Link {
+  claim result.time == contact.time and result.rate == contact.rate and result.carried == 0
+
+  Contact { time, rate, .. } = contact
+  first = fades.partition_point(fade => fade.end <= time.start)
+  end = fades.partition_point(fade => fade.start < time.end)
+  in_bit_times = fades[first..end].reversed().map(fade => Span {
+    start: (max(fade.start, time.start) - time.start) * rate,
+    end: (min(fade.end, time.end) - time.start) * rate,
+  })
+
+  Link { time, rate, fades: in_bit_times }
+}
+
+// Moves on to the second that starts at `now`. Time that the link spent idle is gone.
+pub fn Link.begin_second(edit self, now: Int) {
+  require @time.start <= now < @time.end
+
+  @free_at = max(@free_at, (now - @time.start) * @rate)
+  @second_ends_at = (now + 1 - @time.start) * @rate
+}
+
+// Whether another packet can start in this second.
+pub fn Link.is_free(self) -> Bool { @free_at < @second_ends_at }
+
+// Whether a packet that started now would end before the contact does.
+pub fn Link.has_time_for(self, packet_size: PacketSize) -> Bool { packet_size * 8 <= @bits_left() }
+
+fn Link.bits_left(self) -> Int { @time.size() * @rate - @free_at }
+
+// Sends as many of the waiting packets as can start in this second, up to the edge of a fade.
+pub fn Link.transmit(edit self, packet_size: PacketSize, waiting: Int) -> Burst {
+  require @is_free(), @has_time_for(packet_size), waiting >= 1
+  claim 1 <= result.count <= waiting
+  claim @carried == old @carried + result.count * packet_size
+
+  bits = packet_size * 8
+  var count = min(waiting, min((@second_ends_at - @free_at).ceil_div(bits), @bits_left() / bits))
+  var is_faded = false
+  while @fades.last() is some(fade) and fade.end <= @free_at { @fades.pop() }
+  if @fades.last() is some(fade) {
+    clear_count = (fade.start - @free_at) / bits
+    is_faded = clear_count <= 0
+    count = min(count, if is_faded { (fade.end - @free_at).ceil_div(bits) } else { clear_count })
+  }
+
+  @free_at += count * bits
+  @carried += count * packet_size
+  Burst { count, is_faded }
+}
