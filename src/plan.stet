@@ -1,0 +1,25 @@
+// What the operator asks to have simulated. Sizes are in bytes, and times in seconds.
+import ./link { Contact }
+import ./packet { PacketSize }
+import ./schedule { Schedule }
+import ./spans { Span }
+import ./store { Mode }
+
+pub data Instrument { name: Text, mode: Mode, packet_size: PacketSize, schedule: Schedule }
+
+pub data Plan {
+  instruments: List<Instrument>,
+  sizes: List<Int>,  // The size of each instrument's store.
+
+  // These are in order, and neither list has any overlaps.
+  contacts: List<Contact>,
+  fades: List<Span>,
+}
+
+pub fn Plan.memory(self) -> Int { @sizes.sum() }
+
+pub fn Plan.end(self) -> Int {
+  var end = @contacts.last()?.time.end else 0
+  for instrument in @instruments { end = max(end, instrument.schedule.end()) }
+  end
+}

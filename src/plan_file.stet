@@ -1,0 +1,208 @@
+// Reads a plan's text, whose format README.md describes.
+import ./link { Contact }
+import ./packet { PacketSize }
+import ./plan { Instrument, Plan }
+import ./schedule { Observation, Rate, Schedule }
+import ./spans { Span }
+import ./store { Mode }
+import ./units { Amount }
+
+pub data Mistake { line: Int?, message: Text }
+
+// A mistake in the line that's being read.
+data Problem { message: Text }
+
+fn problem(message: Str) -> Problem { Problem { message } }
+
+// The words after a line's command and name. A flag's value is empty.
+type Fields { values: Map<Text, Text> }
+
+fn Fields.parse(words: [Str], keys: [Str], flags: [Str] = []) -> Fields {
+  var values = Map<Text, Text>(), at = 0
+  while at < words.size {
+    word = words[at]
+    if values.has(word) { fail problem("`{word}` is given twice") }
+    if flags.has(word) {
+      values[word] = ""
+      at += 1
+    } else if keys.has(word) {
+      values[word] = words.get(at + 1) else fail problem("`{word}` needs a value")
+      at += 2
+    } else {
+      known = keys.map(key => "{key}") + flags.map(flag => "{flag}")
+      fail problem("didn't expect `{word}`; this line can have: {known.join(", ")}")
+    }
+  }
+
+  Fields { values }
+}
+
+fn Fields.has(self, key: Str) -> Bool { @values.has(key) }
+
+fn Fields.amount(self, key: Str, parse: fn(Str) -> Amount?, expected: Str) -> Amount {
+  word = @values.get(key) else fail problem("`{key}` is missing")
+  parse(word) else fail problem("`{key}` needs {expected}, and not `{word}`")
+}
+
+fn Fields.bytes(self, key: Str) -> Amount {
+  @amount(key, units.parse_bytes, "a size in whole bytes, such as 512B, 1.5GB or 64MiB")
+}
+
+fn Fields.seconds(self, key: Str) -> Amount {
+  @amount(key, units.parse_seconds, "a time in whole seconds, such as 0s, 95m or 1d2h30m")
+}
+
+fn Fields.rate(self) -> Rate {
+  rate = @amount("rate", units.parse_bits_per_second, "a rate such as 9600bps or 1.5Mbps")
+  Rate.of(rate) else fail problem("`rate` can't be zero")
+}
+
+// The times that `at` and `for` give, and `every` and `times` repeat.
+fn Fields.windows(self) -> List<Span> {
+  start = @seconds("at")
+  length = @seconds("for")
+  if length == 0 { fail problem("`for` can't be zero") }
+  if not @has("every") and not @has("times") { return [Span { start, end: start + length }] }
+
+  period = @seconds("every")
+  count = @amount("times", word => Amount.of(try word.parse_digits(10)), "a whole number")
+  if count == 0 { fail problem("`times` can't be zero") }
+  if period < length { fail problem("`every` can't be shorter than `for`") }
+  if count > units.max_amount / period { fail problem("the repeats go on too long to count") }
+  List.filled_by(count, i => Span { start: start + i * period, end: start + i * period + length })
+}
+
+data Numbered<T> { line: Int, item: T }
+
+data StoreDraft {
+  mode: Mode,
+  size: Amount,
+  packet_size: PacketSize,
+  observations: List<Numbered<Observation>> = [],
+}
+
+type Draft {
+  stores: Map<Text, StoreDraft> = Map(),
+  contacts: List<Numbered<Contact>> = [],
+  fades: List<Span> = [],
+  total_memory: Amount = 0,
+  total_bits: Amount = 0,
+}
+
+fn Draft.add_store(edit self, name: Str, words: [Str]) {
+  if @stores.has(name) { fail problem("there's already a store named `{name}`") }
+  if @stores.size == packet.source_count {
+    fail problem("a packet's header can only tell {packet.source_count} stores apart")
+  }
+
+  fields = Fields.parse(words, ["size", "packet"], flags: ["protected", "overwrite"])
+  size = fields.bytes("size")
+  packet_size = PacketSize.of(fields.bytes("packet"))
+    else fail problem("`packet` has to be from {packet.min_size}B to {packet.max_size}B")
+  if size < packet_size { fail problem("the store is too small for one packet") }
+  if fields.has("protected") == fields.has("overwrite") {
+    fail problem("a store has to say either `protected` or `overwrite`")
+  }
+
+  @total_memory = Amount.of(@total_memory + size) else fail problem("too much memory to count")
+  mode: Mode = if fields.has("protected") { :protected } else { :overwrite }
+  @stores[name] = StoreDraft { mode, size, packet_size }
+}
+
+fn Draft.count_bits(edit self, times: [Span], rate: Rate) {
+  for time in times {
+    if time.size() > (units.max_amount - @total_bits) / rate {
+      fail problem("the plan has too much data to count")
+    }
+
+    @total_bits += time.size() * rate
+  }
+}
+
+fn Draft.add_observations(edit self, line: Int, name: Str, words: [Str]) {
+  fields = Fields.parse(words, ["at", "for", "rate", "every", "times"])
+  (times, rate) = (fields.windows(), fields.rate())
+  @count_bits(times, rate)
+  edit target = @stores.get(name) else fail problem("no store named `{name}` comes before this")
+  for time in times {
+    target.observations.push(Numbered { line, item: Observation { time, rate } })
+  }
+}
+
+fn Draft.add_contacts(edit self, line: Int, station: Str, words: [Str]) {
+  fields = Fields.parse(words, ["at", "for", "rate", "every", "times"], flags: ["no-uplink"])
+  (times, rate) = (fields.windows(), fields.rate())
+  @count_bits(times, rate)
+  has_uplink = not fields.has("no-uplink")
+  for time in times {
+    @contacts.push(Numbered { line, item: Contact { station, time, rate, has_uplink } })
+  }
+}
+
+fn Draft.add_line(edit self, line: Int, bytes: [u8]) {
+  text = bytes.cut('#').0.utf8() else fail problem("this isn't UTF-8 text")
+  words = text.words().list()
+  if words.any(word => word.char_list().any(char => char.is_unsafe_to_print())) {
+    fail problem("there's a control character here")
+  }
+
+  match words {
+    [] => {}
+    ["store", name, ..] => @add_store(name, words[2..])
+    ["observe", name, ..] => @add_observations(line, name, words[2..])
+    ["contact", station, ..] => @add_contacts(line, station, words[2..])
+    ["fade", ..] =>
+      @fades.append(Fields.parse(words[1..], ["at", "for", "every", "times"]).windows())
+    else => fail problem("expected `store NAME`, `observe NAME`, `contact STATION` or `fade`")
+  }
+}
+
+// Sorts the entries by time, and fails if two of them overlap.
+fn in_order<T: Copy>(entries: [Numbered<T>], kind: Str, time_of: fn(T) -> Span) -> List<T> {
+  sorted = entries.sorted_by(entry => time_of(entry.item).start)
+  for i in 1..sorted.size {
+    start = time_of(sorted[i].item).start
+    if start < time_of(sorted[i - 1].item).end {
+      message = "at {units.clock(start)}, this overlaps the {kind} on line {sorted[i - 1].line}"
+      fail Mistake { line: sorted[i].line, message }
+    }
+  }
+
+  sorted.map(entry => entry.item)
+}
+
+fn merge_overlaps(fades: [Span]) -> List<Span> {
+  var merged = List<Span>()
+  for fade in fades.sorted_by(each => each.start) {
+    if edit merged.last() is some(last) and fade.start <= last.end {
+      last.end = max(last.end, fade.end)
+    } else {
+      merged.push(fade)
+    }
+  }
+
+  merged
+}
+
+pub fn parse(text: [u8]) -> Plan {
+  var draft = Draft {}
+  without_byte_order_mark = text.strip_prefix([0xef, 0xbb, 0xbf]) else text
+  for index, line in without_byte_order_mark.lines() {
+    draft.add_line(index + 1, line) catch e { fail Mistake { line: index + 1, message: e.message } }
+  }
+
+  if draft.stores.is_empty() {
+    fail Mistake { line: none, message: "the plan has no stores" }
+  }
+
+  Plan {
+    instruments: draft.stores.map((name, each) => {
+      observations = in_order(each.observations, "observation", item => item.time)
+      schedule = Schedule.new(each.packet_size, observations)
+      Instrument { name, mode: each.mode, packet_size: each.packet_size, schedule }
+    }),
+    sizes: draft.stores.map((_, each) => Int(each.size)),
+    contacts: in_order(draft.contacts, "contact", item => item.time),
+    fades: merge_overlaps(draft.fades),
+  }
+}

@@ -1,0 +1,96 @@
+const sample = """
+  # Fields and times can come in any order.
+  store camera size 1MB packet 1000B overwrite
+  store radar protected packet 100B size 2KiB  # A comment.
+
+  observe camera at 1h for 10s rate 8kbps every 1m times 3
+  observe camera rate 16kbps at 0s for 5s
+  contact Troll at 2h for 1m rate 1Mbps no-uplink
+  contact Tromsø at 1h59m for 1m rate 2Mbps
+  fade at 30s for 5s
+  fade at 10s for 10s every 15s times 2
+  """
+
+test "a plan with every kind of line" {
+  plan = parse(sample)
+  expect plan.instruments.map(each => (each.name, each.mode, each.schedule.packet_count))
+    == [("camera", :overwrite, 40), ("radar", :protected, 0)]
+  expect plan.sizes == [1_000_000, 2048]
+  expect plan.contacts.map(each => (each.station, each.capacity(), each.has_uplink))
+    == [("Tromsø", 15_000_000, true), ("Troll", 7_500_000, false)]
+  expect plan.fades == [Span { start: 10, end: 20 }, Span { start: 25, end: 35 }]
+  expect plan.end() == 7260
+}
+
+test "a file from Windows reads the same" {
+  expect parse("\u{feff}" + sample.replace("\n", "\r\n")).sizes == [1_000_000, 2048]
+}
+
+// The message for these lines, which follow a good first line.
+fn complaint(lines: Str) -> Text {
+  _ = parse("store a size 1kB packet 100B protected\n{lines}") catch e {
+    return "{e.line else 0}: {e.message}"
+  }
+
+  "accepted"
+}
+
+test "mistakes in a line's words" {
+  expect complaint("store")
+    == "2: expected `store NAME`, `observe NAME`, `contact STATION` or `fade`"
+  expect complaint("fade at 1s at 2s") == "2: `at` is given twice"
+  expect complaint("fade at 1s for") == "2: `for` needs a value"
+  expect complaint("fade at 1s") == "2: `for` is missing"
+  expect complaint("fade on 1s")
+    == "2: didn't expect `on`; this line can have: at, for, every, times"
+  expect complaint("fade at 5 for 1s")
+    == "2: `at` needs a time in whole seconds, such as 0s, 95m or 1d2h30m, and not `5`"
+  expect complaint("contact \u{1b}[2J") == "2: there's a control character here"
+  expect parse([0xff]) fails Mistake { line: 1, .. }
+  expect parse("# Nothing") fails Mistake { line: none, .. }
+}
+
+test "mistakes in a store" {
+  expect complaint("store a") == "2: there's already a store named `a`"
+  expect complaint("store b size 1MB packet {each(17, 65_543)}B protected")
+    == "2: `packet` has to be from 18B to 65542B"
+  expect complaint("store b size 99B packet 100B protected")
+    == "2: the store is too small for one packet"
+  expect complaint("store b size 1MB packet 1kB {each("", "protected overwrite")}")
+    == "2: a store has to say either `protected` or `overwrite`"
+  expect complaint("observe b at 0s for 1s rate 1bps") == "2: no store named `b` comes before this"
+}
+
+test "mistakes in times and rates" {
+  expect complaint("fade at 0s for 0s") == "2: `for` can't be zero"
+  expect complaint("fade at 0s for 1s every 1s") == "2: `times` is missing"
+  expect complaint("fade at 0s for 1s times 2") == "2: `every` is missing"
+  expect complaint("fade at 0s for 1s every 1s times 0") == "2: `times` can't be zero"
+  expect complaint("fade at 0s for 2s every 1s times 2") == "2: `every` can't be shorter than `for`"
+  expect complaint("contact x at 0s for 1s rate 0bps") == "2: `rate` can't be zero"
+  expect complaint("contact x at 9s for 2s rate 1bps\ncontact y at 0s for 10s rate 1bps")
+    == "2: at 00:00:09, this overlaps the contact on line 3"
+  expect complaint("observe a at 0s for 2s rate 1bps\nobserve a at 0s for 1s rate 1bps")
+    == "3: at 00:00:00, this overlaps the observation on line 2"
+}
+
+test "numbers that would overflow are refused" {
+  expect complaint("store b size 1000000TB packet 1kB protected") == "2: too much memory to count"
+  expect complaint("observe a at 0s for 9999999d rate 9999999Gbps")
+    == "2: the plan has too much data to count"
+  expect complaint("fade at 0s for 1s every 9999999d times 9999999999")
+    == "2: the repeats go on too long to count"
+}
+
+test "each store needs a source number of its own" {
+  lines = List.filled_by(2047, i => "store s{i} size 1kB packet 1kB protected")
+  expect complaint(lines[..2046].join("\n")) == "accepted"
+  expect complaint(lines.join("\n")) == "2048: a packet's header can only tell 2047 stores apart"
+}
+
+test "a damaged plan is read or refused, with no panic" (position: u16, new_byte: u8?) {
+  var text = copy sample.bytes
+  index = Int(position) % text.size
+  if new_byte is some(byte) { text[index] = byte } else { text.truncate(index) }
+  _ = parse(text) catch e { expect not e.message.is_empty() }
+}
