@@ -1,0 +1,67 @@
+// One instrument with its store, as time passes.
+import ./link { Burst }
+import ./packet { Source }
+import ./plan { Instrument }
+import ./ring { Ring }
+import ./spans { Span }
+import ./store { Store }
+import ./urgency { Urgency }
+
+pub type Recorder {
+  pub readonly instrument: read Instrument,
+  pub readonly store: Store,
+  pub readonly peak_fill: Int = 0,
+  ring: Ring?,  // Without one, only the pointers move.
+}
+
+pub fn Recorder.new(instrument: Instrument, size: Int) -> Recorder {
+  store = Store.new(instrument.mode, slots: size / instrument.packet_size)
+  Recorder { instrument, store, ring: none }
+}
+
+// Gives the store real memory, before anything is recorded. Slots that the whole schedule would
+// never reach aren't allocated.
+pub fn Recorder.add_ring(edit self, source: Source) {
+  require @store.produced == 0
+
+  slots = min(@store.slots, @instrument.schedule.packet_count)
+  if slots > 0 { @ring = Ring.new(source, @instrument.packet_size, slots) }
+}
+
+// Offers the store every packet that the instrument has finished by this time.
+pub fn Recorder.record_until(edit self, now: Int) {
+  count = @instrument.schedule.finished_by(now) - @store.produced
+  if count == 0 { return }
+  first = @store.recorded
+  @store.record(count)
+  @peak_fill = max(@peak_fill, @store.fill())
+
+  // Packets that were overwritten within this call can never be read, so they aren't written.
+  if edit @ring is some(ring) {
+    ring.record(Span { start: max(first, @store.released), end: @store.recorded })
+  }
+}
+
+// Returns none if no packet is waiting.
+pub fn Recorder.urgency(self) -> Urgency? {
+  waiting = @store.waiting()
+  if waiting.size() == 0 { return none }
+
+  // What's been sent already is expected to arrive, so only the backlog counts against the room.
+  backlog = @store.recorded - waiting.start
+  one_too_many = @store.produced + @store.slots - backlog
+  overflows_at = @instrument.schedule.time_of(one_too_many)?.end
+  Urgency { overflows_at, backlog, slots: @store.slots }
+}
+
+// Sends the first waiting packets. With a ring, it's the ground's check of the bytes that decides
+// which of them arrived.
+pub fn Recorder.send(edit self, burst: Burst) {
+  ring = @ring else return @store.send(burst.count, arrived: not burst.is_faded)
+  first = @store.waiting().start
+  for position in first..first + burst.count {
+    @store.send(1, arrived: ring.downlink(position, burst.is_faded))
+  }
+}
+
+pub fn Recorder.hear_report(edit self) { @store.hear_report() }

@@ -1,0 +1,94 @@
+// Runs a plan from start to end, and divides each second of each contact among the stores.
+import ./link { Contact, Link }
+import ./plan { Plan }
+import ./recorder { Recorder }
+import ./spans { Span }
+import ./store { Store }
+import ./urgency { Urgency }
+
+// Both give the same outcome. The time that `pointers` takes doesn't depend on the data's size.
+pub type Detail = packets | pointers
+
+// One store's part in one contact, in packets. Those that were missed are among those sent.
+pub data Share {
+  fill_before: Int,
+  fill_after: Int = 0,
+  new: Int = 0,
+  repeats: Int = 0,
+  missed: Int = 0,
+}
+
+pub data ContactOutcome { carried: Int, shares: List<Share> }
+pub data StoreOutcome { store: Store, peak_fill: Int }
+
+// These are in the order of the plan's contacts and instruments.
+pub data Outcome { contacts: List<ContactOutcome>, stores: List<StoreOutcome> }
+
+// Runs the plan with stores of these sizes, in place of its own.
+pub fn run(plan: Plan, sizes: [Int], detail: Detail) -> Outcome {
+  require sizes.size == plan.instruments.size
+
+  var recorders = List<Recorder>()
+  for index, instrument in plan.instruments {
+    var recorder = Recorder.new(instrument, sizes[index])
+    if detail is :packets { recorder.add_ring(source: index) }
+    recorders.push(recorder)
+  }
+
+  contacts = plan.contacts.map(contact => run_contact(contact, plan.fades, edit recorders))
+  end = plan.end()
+  for edit recorder in recorders { recorder.record_until(end) }
+  stores = recorders.map(each => StoreOutcome { store: each.store, peak_fill: each.peak_fill })
+  Outcome { contacts, stores }
+}
+
+fn run_contact(contact: Contact, fades: [Span], edit recorders: [Recorder]) -> ContactOutcome {
+  var shares = List<Share>()
+  for edit recorder in recorders {
+    recorder.record_until(contact.time.start)
+    shares.push(Share { fill_before: recorder.store.fill() })
+    if contact.has_uplink { recorder.hear_report() }
+  }
+
+  var link = Link.new(contact, fades)
+  var urgencies = List<Urgency?>.filled(recorders.size, none)
+  for now in contact.time.start..contact.time.end {
+    link.begin_second(now)
+    for index, edit recorder in recorders {
+      recorder.record_until(now)
+      urgencies[index] = recorder.urgency()
+    }
+
+    while link.is_free() and urgency.most_urgent(urgencies) is some(index) {
+      send_waiting(edit recorders[index], edit link, edit shares[index])
+      urgencies[index] = none
+    }
+  }
+
+  for index, edit recorder in recorders {
+    recorder.record_until(contact.time.end)
+    if contact.has_uplink { recorder.hear_report() }
+    shares[index].fill_after = recorder.store.fill()
+  }
+
+  ContactOutcome { carried: link.carried, shares }
+}
+
+// Gives one store the link, until this second is used up or it has nothing more that fits.
+fn send_waiting(edit recorder: Recorder, edit link: Link, edit share: Share) {
+  packet_size = recorder.instrument.packet_size
+  while link.is_free() and link.has_time_for(packet_size) {
+    waiting = recorder.store.waiting().size()
+    if waiting == 0 { return }
+    burst = link.transmit(packet_size, waiting)
+    if recorder.store.has_requests() {
+      share.repeats += burst.count
+    } else {
+      share.new += burst.count
+    }
+
+    confirmed_before = recorder.store.confirmed
+    recorder.send(burst)
+    share.missed += burst.count - (recorder.store.confirmed - confirmed_before)
+  }
+}

@@ -1,0 +1,66 @@
+import ./plan_file
+
+fn outcome_of(text: Str) -> Outcome {
+  plan = plan_file.parse(text)
+  run(plan, plan.sizes, each(Detail.all))
+}
+
+// In these plans a packet is 1kB, so 8kbps is one packet a second.
+test "the link goes to the store that overflows first, and not to the fullest" {
+  outcome = outcome_of("""
+    store full size 10kB packet 1kB overwrite
+    store busy size 10kB packet 1kB overwrite
+    observe full at 0s for 10s rate 8kbps
+    observe busy at 0s for 5s rate 8kbps
+    contact Kiruna at 1m for 5s rate 8kbps
+    observe busy at 2m for 10s rate 8kbps
+    """)
+  expect outcome.contacts[0].shares.map(share => share.new) == [0, 5]
+  expect outcome.stores.all(each => each.store.overwritten.total == 0)
+}
+
+test "packets that a fade damages are repeated in the next contact" {
+  outcome = outcome_of("""
+    store radar size 20kB packet 1kB protected
+    observe radar at 0s for 12s rate 8kbps
+    contact Kiruna at 1m for 10s rate 8kbps every 1m times 2
+    fade at 1m3s for 2s
+    """)
+  expect outcome.contacts.map(contact => contact.shares[0]) == [
+    Share { fill_before: 12, fill_after: 9, new: 10, repeats: 0, missed: 2 },
+    Share { fill_before: 9, fill_after: 0, new: 2, repeats: 2, missed: 0 },
+  ]
+  expect outcome.stores[0].store.confirmed == 12
+}
+
+test "a contact with no uplink frees nothing, until the start of one that has it" {
+  outcome = outcome_of("""
+    store radar size 5kB packet 1kB protected
+    observe radar at 0s for 5s rate 8kbps every 1m times 3
+    contact Troll at 30s for 10s rate 8kbps no-uplink
+    contact Kiruna at 2m for 1s rate 1bps
+    """)
+  store = outcome.stores[0].store
+  expect store.refused.runs == [Span { start: 5, end: 10 }]
+  expect (store.confirmed, store.stored()) == (5, 5)
+}
+
+test "data that's recorded during a contact goes down in it" {
+  outcome = outcome_of("""
+    store camera size 1kB packet 1kB overwrite
+    observe camera at 0s for 9s rate 8kbps
+    contact Kiruna at 0s for 10s rate 8kbps
+    """)
+  expect outcome.stores[0].store.confirmed == 9
+}
+
+test "a small packet takes the end of a contact that a more urgent one doesn't fit in" {
+  outcome = outcome_of("""
+    store large size 3kB packet 3kB overwrite
+    store small size 9kB packet 1kB overwrite
+    observe large at 0s for 3s rate 8kbps every 1h times 2
+    observe small at 0s for 3s rate 8kbps
+    contact Kiruna at 1m for 2s rate 8kbps
+    """)
+  expect outcome.contacts[0].shares.map(share => share.new) == [0, 2]
+}
