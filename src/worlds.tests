@@ -1,0 +1,57 @@
+// Small random plans for tests, in which stores often overflow and packets are often missed.
+import random
+
+pub data Window { start: Int, end: Int, rate: Int = 0, has_uplink: Bool = true }
+pub data Device { size: Int, packet_size: Int, is_protected: Bool, windows: List<Window> }
+pub data World { devices: List<Device>, contacts: List<Window>, fades: List<Window> }
+
+fn random_windows(edit rng: random.Rng, max_rate: Int) -> List<Window> {
+  var windows = List<Window>(), end = 0
+  for _ in 0..rng.below(9) {
+    start = end + rng.below(9)
+    end = start + 1 + rng.below(6)
+    rate = 1 + rng.below(max_rate)
+    windows.push(Window { start, end, rate, has_uplink: rng.below(4) > 0 })
+  }
+
+  windows
+}
+
+pub fn random_world(seed: u64) -> World {
+  var rng = random.new(seed), devices = List<Device>()
+  for _ in 0..=rng.below(4) {
+    packet_size = 18 + rng.below(40)
+    size = packet_size + rng.below(900)
+    is_protected = rng.below(2) == 0
+    devices.push(Device { size, packet_size, is_protected, windows: random_windows(edit rng, 900) })
+  }
+
+  contacts = random_windows(edit rng, 2500)
+  fades = List.filled_by(rng.below(9), _ => {
+    start = rng.below(60)
+    Window { start, end: start + 1 + rng.below(3) }
+  })
+
+  World { devices, contacts, fades }
+}
+
+fn Window.times(self) -> Text { "at {@start}s for {@end - @start}s" }
+
+pub fn World.plan_text(self) -> Text {
+  var text = ""
+  for index, device in @devices {
+    mode = if device.is_protected { "protected" } else { "overwrite" }
+    text.add("store s{index} size {device.size}B packet {device.packet_size}B {mode}\n")
+    for window in device.windows {
+      text.add("observe s{index} {window.times()} rate {window.rate}bps\n")
+    }
+  }
+
+  for contact in @contacts {
+    flag = if contact.has_uplink { "" } else { "no-uplink" }
+    text.add("contact ground {contact.times()} rate {contact.rate}bps {flag}\n")
+  }
+
+  for fade in @fades { text.add("fade {fade.times()}\n") }
+  text
+}
