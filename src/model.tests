@@ -157,6 +157,8 @@ fn expect_agreement(world: World, detail: Detail) {
     expect numbers_in(store.refused) == expected.refused
     expect store.fill() == expected.held.size
     expect outcome.stores[index].peak_fill == expected.peak_fill
+    lost_packets = expected.overwritten.size + expected.refused.size
+    expect outcome.stores[index].lost_bytes == lost_packets * expected.device.packet_size
   }
 }
 

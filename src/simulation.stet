@@ -19,10 +19,12 @@ pub data Share {
 }
 
 pub data ContactOutcome { carried: Int, shares: List<Share> }
-pub data StoreOutcome { store: Store, peak_fill: Int }
+pub data StoreOutcome { store: Store, peak_fill: Int, lost_bytes: Int }
 
 // These are in the order of the plan's contacts and instruments.
 pub data Outcome { contacts: List<ContactOutcome>, stores: List<StoreOutcome> }
+
+pub fn Outcome.lost_bytes(self) -> Int { @stores.sum(each => each.lost_bytes) }
 
 // Runs the plan with stores of these sizes, in place of its own.
 pub fn run(plan: Plan, sizes: [Int], detail: Detail) -> Outcome {
@@ -38,7 +40,13 @@ pub fn run(plan: Plan, sizes: [Int], detail: Detail) -> Outcome {
   contacts = plan.contacts.map(contact => run_contact(contact, plan.fades, edit recorders))
   end = plan.end()
   for edit recorder in recorders { recorder.record_until(end) }
-  stores = recorders.map(each => StoreOutcome { store: each.store, peak_fill: each.peak_fill })
+  stores = recorders.map(each => StoreOutcome {
+    store: each.store,
+    peak_fill: each.peak_fill,
+    lost_bytes: (each.store.overwritten.total + each.store.refused.total)
+      * each.instrument.packet_size,
+  })
+
   Outcome { contacts, stores }
 }
 

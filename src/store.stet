@@ -62,6 +62,9 @@ pub fn Store.stored(self) -> Int { @missed.total + @requested.total + @recorded 
 // How many slots are in use. A confirmed packet keeps its slot until it's released.
 pub fn Store.fill(self) -> Int { @recorded - @released }
 
+// This rounds down, so that only a full store is at 100.
+pub fn Store.percent_of(self, fill: Int) -> Int { Int(i128(fill) * 100 / @slots) }
+
 // The positions that go down next. Requested repeats are older than new data, so they go first.
 pub fn Store.waiting(self) -> Span {
   if @requested.runs.first() is some(run) { run } else { Span { start: @sent, end: @recorded } }
