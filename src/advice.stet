@@ -1,0 +1,184 @@
+// Searches for a better division of the same memory. A store's size changes when it gets the link,
+// and so what the others lose, which is why each division is judged by simulating the whole plan.
+import parallel
+import ./plan { Plan }
+import ./simulation { Outcome }
+
+// What one store does under a division. Sizes are in bytes.
+pub data StoreTrial { lost: Int, peak_size: Int, peak_percent: Int }
+
+pub data Trial { sizes: List<Int>, stores: List<StoreTrial> }
+
+pub fn Trial.of(plan: Plan, sizes: [Int], outcome: Outcome) -> Trial {
+  stores = List.filled_by(sizes.size, index => {
+    each = outcome.stores[index]
+    StoreTrial {
+      lost: each.lost_bytes,
+      peak_size: each.peak_fill * plan.instruments[index].packet_size,
+      peak_percent: each.store.percent_of(each.peak_fill),
+    }
+  })
+
+  Trial { sizes, stores }
+}
+
+fn Trial.run(plan: Plan, sizes: [Int]) -> Trial {
+  Trial.of(plan, sizes, simulation.run(plan, sizes, :pointers))
+}
+
+pub fn Trial.lost(self) -> Int { @stores.sum(store => store.lost) }
+
+pub fn Trial.peak_percent(self) -> Int {
+  @stores.map(store => store.peak_percent).max() else panic("a plan has a store")
+}
+
+// Lower is better, and each field only counts if those before it tie.
+data Score {
+  extra_protected_loss: Int,
+  lost: Int,
+  peak_percent: Int,
+  crowding: Int,  // This lets the search make progress while two stores tie for the highest peak.
+}
+
+Score is Ordered
+
+fn score(plan: Plan, current: Trial, trial: Trial) -> Score {
+  var extra_protected_loss = 0
+  for index, instrument in plan.instruments {
+    if instrument.mode is :protected {
+      extra_protected_loss += max(trial.stores[index].lost - current.stores[index].lost, 0)
+    }
+  }
+
+  crowding = trial.stores.sum(store => store.peak_percent * store.peak_percent)
+  Score { extra_protected_loss, lost: trial.lost(), peak_percent: trial.peak_percent(), crowding }
+}
+
+// Memory moves in multiples of this power of ten, so that the suggested sizes are round.
+fn grain_of(memory: Int) -> Int {
+  var grain = 1
+  while grain * 10 <= memory / 1000 { grain *= 10 }
+  grain
+}
+
+// Gives each store room for one packet, and shares the rest in proportion to the trial's peaks.
+fn in_proportion_to_peaks(plan: Plan, trial: Trial) -> List<Int>? {
+  grain = grain_of(plan.memory())
+  var sizes = plan.instruments.map(each => Int(each.packet_size).round_up(grain))
+  spare = plan.memory() - sizes.sum()
+  all_peaks = trial.stores.sum(store => store.peak_size)
+  if spare < 0 or all_peaks == 0 { return none }
+
+  for index, store in trial.stores {
+    sizes[index] += Int(i128(spare) * store.peak_size / all_peaks) / grain * grain
+  }
+
+  left_over = plan.memory() - sizes.sum()
+  sizes[try sizes.find_max_by(size => size)] += left_over
+  sizes
+}
+
+fn resized(sizes: [Int], index: Int, change: Int) -> List<Int> {
+  var changed = copy sizes
+  changed[index] += change
+  changed
+}
+
+const proportional_rounds = 4
+const shortlist_size = 3
+const max_moves_of_a_size = 8
+
+type Search { plan: read Plan, current: read Trial, best: Trial }
+
+fn Search.score(self, trial: Trial) -> Score { score(@plan, @current, trial) }
+
+// Returns whether the trial is the best so far.
+fn Search.consider(edit self, trial: Trial) -> Bool {
+  is_better = @score(trial) < @score(@best)
+  if is_better { @best = trial }
+  is_better
+}
+
+// Finds what each store needs when it has the whole memory to itself, and scales that to fit. The
+// peaks move with the sizes, so this goes round a few times.
+fn Search.try_proportions(edit self) {
+  var trial = Trial.run(@plan, List.filled(@plan.sizes.size, @plan.memory()))
+  for _ in 0..proportional_rounds {
+    trial = Trial.run(@plan, in_proportion_to_peaks(@plan, trial) else return)
+    _ = @consider(trial)
+  }
+}
+
+// The few stores for which this change of size, on its own, turns out best.
+fn Search.shortlist(self, change: Int) -> List<Int> {
+  able = List
+    .filled_by(@best.sizes.size, index => index)
+    .filter(index => @best.sizes[index] + change >= @plan.instruments[index].packet_size)
+  if able.size <= shortlist_size { return able }
+
+  var ranked = parallel.map(able, index => {
+    (@score(Trial.run(@plan, resized(@best.sizes, index, change))), index)
+  })
+
+  ranked.sort()
+  ranked.first_items(shortlist_size).map(((_, index)) => index)
+}
+
+// Moves at least this many bytes, and enough to complete the receiver's last slot, since part of
+// one holds nothing. Returns none if the donor would have no room for a packet.
+fn Search.after_move(self, donor: Int, receiver: Int, bytes: Int) -> List<Int>? {
+  size = @best.sizes[receiver]
+  in_whole_slots = (size + bytes).round_up(@plan.instruments[receiver].packet_size)
+  moved = (in_whole_slots - size).round_up(grain_of(@plan.memory()))
+  if @best.sizes[donor] - moved < @plan.instruments[donor].packet_size { return none }
+  resized(resized(@best.sizes, donor, -moved), receiver, moved)
+}
+
+// Tries moving about this many bytes from one store to another, and returns whether that helped.
+fn Search.try_moves(edit self, bytes: Int) -> Bool {
+  donors = @shortlist(-bytes)
+  if donors.is_empty() { return false }
+  var divisions = List<List<Int>>()
+  for receiver in @shortlist(bytes) {
+    for donor in donors {
+      if donor != receiver and @after_move(donor, receiver, bytes) is some(sizes) {
+        divisions.push(sizes)
+      }
+    }
+  }
+
+  var helped = false
+  trials = parallel.map(divisions, sizes => Trial.run(@plan, sizes))
+  for trial in trials {
+    if @consider(trial) { helped = true }
+  }
+
+  helped
+}
+
+// Returns a division that loses less than the current one, or as little with a lower peak in its
+// fullest store. The search is local, so it can miss the best one.
+pub fn suggest(plan: Plan, current: Trial) -> Trial? {
+  if plan.sizes.size == 1 { return none }
+  var search = Search { plan, current, best: current }
+  search.try_proportions()
+
+  grain = grain_of(plan.memory())
+  var bytes = grain
+  while bytes * 2 <= plan.memory() / 2 { bytes *= 2 }
+  while bytes >= grain {
+    for _ in 0..max_moves_of_a_size {
+      if not search.try_moves(bytes) { break }
+    }
+
+    bytes /= 2
+  }
+
+  best = search.best
+  if best.sizes.sum() != plan.memory() { panic("a division has to use the same memory") }
+  if (best.lost(), best.peak_percent()) < (current.lost(), current.peak_percent()) {
+    best
+  } else {
+    none
+  }
+}

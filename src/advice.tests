@@ -1,0 +1,70 @@
+import ./plan_file
+import ./worlds
+
+fn suggestion_for(text: Str) -> Trial? {
+  plan = plan_file.parse(text)
+  suggest(plan, Trial.run(plan, plan.sizes))
+}
+
+// A packet is 1kB, so 8kbps is one packet a second.
+test "it finds the only division that loses nothing" {
+  suggestion = suggestion_for("""
+    store a size 50kB packet 1kB overwrite
+    store b size 50kB packet 1kB protected
+    observe a at 0s for 17s rate 8kbps
+    observe b at 0s for 83s rate 8kbps
+    """)
+  expect suggestion?.sizes == [17_000, 83_000]
+}
+
+test "when nothing is lost, it evens out the peaks" {
+  suggestion = suggestion_for("""
+    store a size 500kB packet 1kB overwrite
+    store b size 500kB packet 1kB overwrite
+    observe a at 0s for 100s rate 8kbps
+    observe b at 0s for 400s rate 8kbps
+    """)
+  expect suggestion.map(trial => trial.peak_percent()) == 50
+}
+
+test "memory goes where it's used again and again, unless a protected store would pay" {
+  mode = each("overwrite", "protected")
+  suggestion = suggestion_for("""
+    store once size 50kB packet 1kB {mode}
+    store often size 50kB packet 1kB overwrite
+    observe once at 0s for 50s rate 8kbps
+    observe often at 0s for 80s rate 8kbps every 5m times 4
+    contact Kiruna at 2m for 10s rate 1Mbps every 5m times 4
+    """)
+  expect suggestion.map(trial => trial.lost()) == if mode == "overwrite" { 30_000 } else { none }
+}
+
+test "there's nothing to suggest for one store, or for stores with no data" {
+  expect suggestion_for("store a size 1kB packet 1kB protected") is none
+  expect suggestion_for(
+    "store a size 1kB packet 1kB protected\nstore b size 9kB packet 1kB protected"
+  ) is none
+}
+
+test "a suggestion that's copied into the plan does what it says, and does no harm" (seed: u64) {
+  var world = worlds.random_world(seed)
+  plan = plan_file.parse(world.plan_text())
+  before = simulation.run(plan, plan.sizes, :packets)
+  suggestion = suggest(plan, Trial.of(plan, plan.sizes, before)) else return
+
+  for index, edit device in world.devices { device.size = suggestion.sizes[index] }
+  new_plan = plan_file.parse(world.plan_text())
+  after = simulation.run(new_plan, new_plan.sizes, :packets)
+  expect new_plan.memory() == plan.memory()
+  expect Trial.of(new_plan, new_plan.sizes, after) == suggestion
+  expect (after.lost_bytes(), fullest(after)) < (before.lost_bytes(), fullest(before))
+  for index, device in world.devices {
+    if device.is_protected {
+      expect after.stores[index].store.refused.total <= before.stores[index].store.refused.total
+    }
+  }
+}
+
+fn fullest(outcome: Outcome) -> Int {
+  outcome.stores.map(each => each.peak_fill * 100 / each.store.slots).max() else 0
+}
