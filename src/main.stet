@@ -1,6 +1,7 @@
 import cli
 import io
 import system
+import ./advice { Trial }
 import ./plan_file
 import ./report
 import ./simulation
@@ -10,6 +11,7 @@ import ./simulation
 data Options {
   plan: cli.FileOrDash,  // the stores, observations and contacts, or - for standard input
   quick: Bool,  // move only the pointers, which gives the same report without the stores' memory
+  no_advice: Bool,  // don't search for a better division of the memory
 }
 
 Options is cli.Cli { plan as "PLAN" }
@@ -32,5 +34,11 @@ fn main() -> u8 {
 
   outcome = simulation.run(plan, plan.sizes, if options.quick { :pointers } else { :packets })
   Console.print(report.outcome_text(plan, outcome).trim_end())
+  if not options.no_advice {
+    _ = Stdout.flush()  // The search can take a while.
+    current = Trial.of(plan, plan.sizes, outcome)
+    Console.print("\n{report.advice_text(plan, current, advice.suggest(plan, current)).trim_end()}")
+  }
+
   if outcome.lost_bytes() == 0 { nothing_lost } else { data_lost }
 }

@@ -39,8 +39,45 @@ fn with_tool(scene: fn()) {
 
 test "a plan that loses data" with scenarios {
   with_tool(() => {
-    expect run_command(each("lossy.plan", "--quick lossy.plan"))
+    expect run_command("--no-advice {each("", "--quick ")}lossy.plan")
       == CommandResult { exit_code: 1, stdout: lossy_report + "\n" }
+  })
+}
+
+// The camera needs 15 slots and the radar 8, and 20 with 10 would put the radar at 80%.
+const lossy_advice = """
+  A better division of the 30kB loses nothing
+  store   size now  suggested  peak now  suggested  lost now  suggested
+  camera      10kB       19kB      100%        78%       5kB         0B
+  radar       20kB       11kB       40%        72%        0B         0B
+  """
+
+test "the advice follows the report" with scenarios {
+  with_tool(() => {
+    expect run_command("lossy.plan")
+      == CommandResult { exit_code: 1, stdout: "{lossy_report}\n\n{lossy_advice}\n" }
+  })
+}
+
+// Two stores with no contacts, whose instruments produce this many packets.
+fn advice_for(first: Int, second: Int) -> Text {
+  plan = """
+    store a size 10kB packet 1kB overwrite
+    store b size 10kB packet 1kB protected
+    observe a at 0s for {first}s rate 8kbps
+    observe b at 0s for {second}s rate 8kbps
+    """
+  run_command("-", input: plan).stdout
+}
+
+test "the advice says what it gains, and when no division is enough" with scenarios {
+  with_tool(() => {
+    expect advice_for(8, 2).contains("of the 20kB lowers the highest peak from 80% to 50%\n")
+    expect advice_for(5, 5).ends_with("\nNo better division of the 20kB was found.\n")
+    expect advice_for(21, 2).contains("of the 20kB saves 8kB, and still loses 3kB\n")
+    expect advice_for(21, 2)
+      .contains("No division can save it all: the instruments produce 3kB more")
+    expect not advice_for(18, 2).contains("No division can")
   })
 }
 

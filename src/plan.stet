@@ -18,6 +18,10 @@ pub data Plan {
 
 pub fn Plan.memory(self) -> Int { @sizes.sum() }
 
+pub fn Plan.produced_bytes(self) -> Int {
+  @instruments.sum(each => each.schedule.packet_count * each.packet_size)
+}
+
 pub fn Plan.end(self) -> Int {
   var end = @contacts.last()?.time.end else 0
   for instrument in @instruments { end = max(end, instrument.schedule.end()) }

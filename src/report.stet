@@ -1,5 +1,6 @@
 // The tables that the operator reads.
 import unicode { Align }
+import ./advice { Trial }
 import ./plan { Instrument, Plan }
 import ./simulation { Outcome }
 import ./spans { Span }
@@ -98,4 +99,53 @@ pub fn outcome_text(plan: Plan, outcome: Outcome) -> Text {
   }
 
   "{contacts}\n{stores_section(plan, outcome)}\n{losses_section(plan, outcome)}"
+}
+
+fn suggestion_section(plan: Plan, current: Trial, better: Trial) -> Text {
+  var rows: List<List<Text>> = [
+    ["store", "size now", "suggested", "peak now", "suggested", "lost now", "suggested"],
+  ]
+  for index, instrument in plan.instruments {
+    now = current.stores[index]
+    then = better.stores[index]
+    rows.push([
+      instrument.name,
+      units.exact_size(current.sizes[index]),
+      units.exact_size(better.sizes[index]),
+      "{now.peak_percent}%",
+      "{then.peak_percent}%",
+      rough_size(now.lost),
+      rough_size(then.lost),
+    ])
+  }
+
+  gain = if better.lost() == current.lost() {
+    "lowers the highest peak from {current.peak_percent()}% to {better.peak_percent()}%"
+  } else if better.lost() == 0 {
+    "loses nothing"
+  } else {
+    "saves {rough_size(current.lost() - better.lost())}, and still loses {rough_size(better.lost())}"
+  }
+
+  section(
+    "A better division of the {units.exact_size(plan.memory())} {gain}",
+    rows,
+    word_columns: 1,
+  )
+}
+
+pub fn advice_text(plan: Plan, current: Trial, suggestion: Trial?) -> Text {
+  var text = if suggestion is some(better) {
+    suggestion_section(plan, current, better)
+  } else {
+    "No better division of the {units.exact_size(plan.memory())} was found.\n"
+  }
+
+  excess = plan.produced_bytes() - plan.memory() - plan.contacts.sum(contact => contact.capacity())
+  if excess > 0 {
+    text.add("No division can save it all: the instruments produce {rough_size(excess)} more than ")
+    text.add("the contacts can carry and the memory can hold.\n")
+  }
+
+  text
 }
