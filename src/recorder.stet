@@ -54,14 +54,14 @@ pub fn Recorder.urgency(self) -> Urgency? {
   Urgency { overflows_at, backlog, slots: @store.slots }
 }
 
-// Sends the first waiting packets. With a ring, it's the ground's check of the bytes that decides
-// which of them arrived.
+// Sends the first waiting packets.
 pub fn Recorder.send(edit self, burst: Burst) {
-  ring = @ring else return @store.send(burst.count, arrived: not burst.is_faded)
-  first = @store.waiting().start
-  for position in first..first + burst.count {
-    @store.send(1, arrived: ring.downlink(position, burst.is_faded))
+  if @ring is some(ring) {
+    start = @store.waiting().start
+    ring.downlink(Span { start, end: start + burst.count }, burst.is_faded)
   }
+
+  @store.send(burst.count, arrived: not burst.is_faded)
 }
 
 pub fn Recorder.hear_report(edit self) { @store.hear_report() }

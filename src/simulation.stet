@@ -95,8 +95,7 @@ fn send_waiting(edit recorder: Recorder, edit link: Link, edit share: Share) {
       share.new += burst.count
     }
 
-    confirmed_before = recorder.store.confirmed
+    if burst.is_faded { share.missed += burst.count }
     recorder.send(burst)
-    share.missed += burst.count - (recorder.store.confirmed - confirmed_before)
   }
 }
