@@ -3,6 +3,7 @@ import ./link { Burst }
 import ./packet { Source }
 import ./plan { Instrument }
 import ./ring { Ring }
+import ./schedule { Progress }
 import ./spans { Span }
 import ./store { Store }
 import ./urgency { Urgency }
@@ -12,11 +13,18 @@ pub type Recorder {
   pub readonly store: Store,
   pub readonly peak_fill: Int = 0,
   ring: Ring?,  // Without one, only the pointers move.
+  progress: Progress,
+
+  // The last packet that was looked up in the schedule. It's the same until the store sends or
+  // loses one.
+  deadline: Deadline? = none,
 }
+
+data Deadline { number: Int, finished_at: Int? }
 
 pub fn Recorder.new(instrument: Instrument, size: Int) -> Recorder {
   store = Store.new(instrument.mode, slots: size / instrument.packet_size)
-  Recorder { instrument, store, ring: none }
+  Recorder { instrument, store, ring: none, progress: Progress.new(instrument.schedule) }
 }
 
 // Gives the store real memory, before anything is recorded. Slots that the whole schedule would
@@ -30,7 +38,7 @@ pub fn Recorder.add_ring(edit self, source: Source) {
 
 // Offers the store every packet that the instrument has finished by this time.
 pub fn Recorder.record_until(edit self, now: Int) {
-  count = @instrument.schedule.finished_by(now) - @store.produced
+  count = @progress.finished_by(now) - @store.produced
   if count == 0 { return }
   first = @store.recorded
   @store.record(count)
@@ -43,15 +51,21 @@ pub fn Recorder.record_until(edit self, now: Int) {
 }
 
 // Returns none if no packet is waiting.
-pub fn Recorder.urgency(self) -> Urgency? {
+pub fn Recorder.urgency(edit self) -> Urgency? {
   waiting = @store.waiting()
   if waiting.size() == 0 { return none }
 
   // What's been sent already is expected to arrive, so only the backlog counts against the room.
   backlog = @store.recorded - waiting.start
   one_too_many = @store.produced + @store.slots - backlog
-  overflows_at = @instrument.schedule.time_of(one_too_many)?.end
-  Urgency { overflows_at, backlog, slots: @store.slots }
+  Urgency { overflows_at: @finish_time(one_too_many), backlog, slots: @store.slots }
+}
+
+fn Recorder.finish_time(edit self, number: Int) -> Int? {
+  if @deadline is some(known) and known.number == number { return known.finished_at }
+  finished_at = @instrument.schedule.time_of(number)?.end
+  @deadline = Deadline { number, finished_at }
+  finished_at
 }
 
 // Sends the first waiting packets.

@@ -30,11 +30,26 @@ pub fn Schedule.new(packet_size: PacketSize, observations: [Observation]) -> Sch
 // When the last observation ends.
 pub fn Schedule.end(self) -> Int { @entries.last()?.time.end else 0 }
 
+// A place in a schedule, which only moves forward, so that asking each second needs no search.
+pub type Progress { schedule: read Schedule, time: Int = 0, entries_done: Int = 0 }
+
+pub fn Progress.new(schedule: Schedule) -> Progress { Progress { schedule } }
+
 // How many packets are finished at this time or before.
-pub fn Schedule.finished_by(self, time: Int) -> Int {
-  entry =
-    @entries.get(@entries.partition_point(each => each.time.end <= time)) else return @packet_count
-  entry.numbers.start + max(time - entry.time.start, 0) * entry.rate / @packet_bits
+pub fn Progress.finished_by(edit self, time: Int) -> Int {
+  require time >= @time
+
+  @time = time
+  while @schedule.entries.get(@entries_done) is some(entry) {
+    if time <= entry.time.start { return entry.numbers.start }
+    if time < entry.time.end {
+      return entry.numbers.start + (time - entry.time.start) * entry.rate / @schedule.packet_bits
+    }
+
+    @entries_done += 1
+  }
+
+  @schedule.packet_count
 }
 
 // When the instrument takes a packet's data, rounded out to whole seconds. The packet reaches the

@@ -2,10 +2,16 @@ fn observation(start: Int, end: Int, rate: Rate) -> Observation {
   Observation { time: Span { start, end }, rate }
 }
 
+fn Schedule.finished_by(self, time: Int) -> Int {
+  var progress = Progress.new(self)
+  progress.finished_by(time)
+}
+
 test "packets finish at the observation's rate, and its last one is padded" {
   // The first observation makes 2.5 packets, and the second makes 3 in each second.
   schedule = Schedule.new(100, [observation(10, 15, 400), observation(20, 22, 2400)])
-  expect [0, 11, 12, 14, 15, 20, 21, 22, 99].map(time => schedule.finished_by(time))
+  var progress = Progress.new(schedule)
+  expect [0, 11, 12, 14, 15, 20, 21, 22, 99].map(time => progress.finished_by(time))
     == [0, 0, 1, 2, 3, 3, 6, 9, 9]
   expect schedule.time_of(2) == Span { start: 14, end: 15 }
   expect schedule.time_of(3) == Span { start: 20, end: 21 }
