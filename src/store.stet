@@ -105,6 +105,13 @@ pub fn Store.record(edit self, count: Int) {
           and ((old self).holds_unconfirmed(position) or position >= old @recorded)))
   }
 
+  // The packets that weren't accepted are reported as refused, and no others are.
+  claim every number: Int {
+    @refused.has(number)
+      == (old @refused.has(number)
+        or old @produced + @recorded - old @recorded <= number < @produced)
+  }
+
   excess = count - (@slots - @fill())
   @produced += count
   if excess <= 0 {
