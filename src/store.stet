@@ -57,7 +57,7 @@ pub spec fn Store.holds_unconfirmed(self, position: Int) -> Bool {
 }
 
 // How many packets are on board that the ground doesn't have.
-pub fn Store.stored(self) -> Int { @missed.total + @requested.total + @recorded - @sent }
+pub fn Store.stored(self) -> Int { @missed.total + @requested.total + (@recorded - @sent) }
 
 // How many slots are in use. A confirmed packet keeps its slot until it's released.
 pub fn Store.fill(self) -> Int { @recorded - @released }
