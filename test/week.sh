@@ -1,0 +1,50 @@
+#!/bin/sh
+# Runs a week of real packets, about 19GB, through the built program, and then follows its advice.
+set -eu
+
+cat > stores <<PLAN
+store camera size 300MB packet 4kB overwrite
+store radar size 100MB packet 8kB protected
+store sounder size 20MB packet 1115B overwrite
+store health size 80MB packet 256B protected
+PLAN
+cat > events <<PLAN
+observe camera at 10m for 5m rate 2Mbps every 96m times 105
+observe radar at 40m for 4m rate 3Mbps every 96m times 105
+observe sounder at 0s for 48m rate 50kbps every 96m times 105
+observe health at 0s for 7d rate 2kbps
+contact Svalbard at 80m for 9m rate 4Mbps every 192m times 53
+contact Troll at 176m for 8m rate 3Mbps every 192m times 52 no-uplink
+fade at 83m for 20s every 384m times 26
+PLAN
+cat stores events > plan
+
+code=0
+"$PROGRAM" plan > packets || code=$?
+[ "$code" = 1 ]
+code=0
+"$PROGRAM" --quick plan > pointers || code=$?
+[ "$code" = 1 ]
+cmp packets pointers
+
+# In the printed report, each store's counts add up, and its lost ranges cover all that it lost.
+tr -d , < packets | awk '
+  $2 == "overwrite" || $2 == "protected" {
+    stores++
+    if ($6 != $7 + $8 + $9 + $10) wrong = 1
+    lost[$1] = $9 + $10
+  }
+  $2 == "overwritten" || $2 == "refused" {
+    ranges++
+    split($3, ends, "-")
+    lost[$1] -= ends[2] - ends[1] + 1
+  }
+  END {
+    for (store in lost) if (lost[store] != 0) wrong = 1
+    exit wrong || stores != 4 || ranges < 50
+  }'
+
+grep -qx 'A better division of the 500MB loses nothing' packets
+tail -n 4 packets | paste stores - | awk '{ print $1, $2, $3, $10, $5, $6, $7 }' > better
+cat better events | "$PROGRAM" --no-advice - > after
+grep -qx 'Nothing is lost.' after
