@@ -14,3 +14,15 @@
 4. A packet is confirmed only if the ground got it intact, as it was recorded.
 5. The link goes to the store that's closest to overflowing, and is never left idle while a packet that fits is waiting.
 6. A suggested division uses exactly the same memory, really does better, and never makes a protected store lose more.
+
+## Other rules
+- Rates and packet sizes include a packet's 18 bytes of headers and checksum. What's left at the end of an observation is padded to a whole packet.
+- A store holds whole packets, and any bytes left over are unused.
+- Each instrument's packets are numbered from 0, including those that were refused. A lost range includes both of its ends.
+- Within a second, finished packets are recorded first, then the ground reports, and then packets are sent.
+- A packet may run on into a contact's next second, but it isn't started unless it would end within the contact.
+- Stores that would overflow in the same second, or never before the plan ends, go in order of the share of their slots that's backlog, and then in the plan's order.
+- A fade doesn't affect the uplink, and one outside any contact does nothing.
+- The plan ends with its last observation or contact. Packets that are still stored then don't count as lost.
+- Percentages and sizes in the report are rounded down, apart from the stores' sizes, which are exact.
+- A plan has at most 2,047 stores, which is what a packet's header can tell apart. Each of its numbers, its total memory and its total bits are at most 10^18, so that no count overflows.
