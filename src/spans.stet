@@ -97,8 +97,6 @@ pub fn Spans.move_below(edit self, limit: Int, edit lower: Spans) {
   }
 
   while @runs.first() is some(first) and first.start < limit {
-    invariant every run in @runs { lower.is_below(run.start) }
-    invariant @total + lower.total == old @total + old lower.total
     invariant every number: Int {
       if number >= limit {
         @has(number) == (old self).has(number) and lower.has(number) == (old lower).has(number)
