@@ -26,3 +26,4 @@
 - The plan ends with its last observation or contact. Packets that are still stored then don't count as lost.
 - Percentages and sizes in the report are rounded down, apart from the stores' sizes, which are exact.
 - A plan has at most 2,047 stores, which is what a packet's header can tell apart. Each of its numbers, its total memory and its total bits are at most 10^18, so that no count overflows.
+- With its repeats counted, a plan has at most 10 million observations, contacts and fades. Its contacts times its stores are at most 2 million, and its seconds of contact times its stores at most 10^11. The line that goes past a limit is a mistake in the plan.

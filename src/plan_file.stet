@@ -9,6 +9,12 @@ import ./units { Amount }
 
 pub data Mistake { line: Int?, message: Text }
 
+// A short line can ask for any number of repeats, so these limit what a plan costs to run. The
+// first two keep it within a few GB of memory, and the last within about an hour.
+const max_windows = 10_000_000             // Observations, contacts and fades.
+const max_contact_rows = 2_000_000         // The report has one for each store in each contact.
+const max_store_seconds = 100_000_000_000  // Each store is simulated in each second of contact.
+
 // A mistake in the line that's being read.
 data Problem { message: Text }
 
@@ -52,23 +58,36 @@ fn Fields.seconds(self, key: Str) -> Amount {
   @amount(key, units.parse_seconds, "a time in whole seconds, such as 0s, 95m or 1d2h30m")
 }
 
+fn Fields.count(self, key: Str) -> Amount {
+  @amount(key, word => Amount.of(try word.parse_digits(10)), "a whole number")
+}
+
 fn Fields.rate(self) -> Rate {
   rate = @amount("rate", units.parse_bits_per_second, "a rate such as 9600bps or 1.5Mbps")
   Rate.of(rate) else fail problem("`rate` can't be zero")
 }
 
-// The times that `at` and `for` give, and `every` and `times` repeat.
-fn Fields.windows(self) -> List<Span> {
+// The times that `at` and `for` give, and `every` and `times` repeat. If there would be more than
+// `room` of them, it fails before it makes any.
+fn Fields.windows(self, room: Int) -> List<Span> {
+  claim if succeeds { 1 <= result.size <= room }
+
   start = @seconds("at")
   length = @seconds("for")
   if length == 0 { fail problem("`for` can't be zero") }
-  if not @has("every") and not @has("times") { return [Span { start, end: start + length }] }
 
-  period = @seconds("every")
-  count = @amount("times", word => Amount.of(try word.parse_digits(10)), "a whole number")
+  is_repeated = @has("every") or @has("times")
+  period = if is_repeated { @seconds("every") } else { length }
+  count = if is_repeated { @count("times") } else { 1 }
   if count == 0 { fail problem("`times` can't be zero") }
   if period < length { fail problem("`every` can't be shorter than `for`") }
   if count > units.max_amount / period { fail problem("the repeats go on too long to count") }
+  if count > room {
+    fail problem(
+      "a plan can have at most {max_windows.with_commas()} observations, contacts and fades"
+    )
+  }
+
   List.filled_by(count, i => Span { start: start + i * period, end: start + i * period + length })
 }
 
@@ -87,6 +106,27 @@ type Draft {
   fades: List<Span> = [],
   total_memory: Amount = 0,
   total_bits: Amount = 0,
+  window_count: Int = 0,
+  contact_seconds: Int = 0,
+}
+
+fn Draft.count_windows(edit self, fields: Fields) -> List<Span> {
+  times = fields.windows(room: max_windows - @window_count)
+  @window_count += times.size
+  times
+}
+
+// A new store or a new contact can each be what takes the plan past these limits.
+fn Draft.check_contact_limits(self) {
+  store_count = max(@stores.size, 1)
+  if @contacts.size > max_contact_rows / store_count {
+    fail problem("the contacts times the stores can be at most {max_contact_rows.with_commas()}")
+  }
+
+  if @contact_seconds > max_store_seconds / store_count {
+    limit = max_store_seconds.with_commas()
+    fail problem("the seconds of contact times the stores can be at most {limit}")
+  }
 }
 
 fn Draft.add_store(edit self, name: Str, words: [Str]) {
@@ -107,6 +147,7 @@ fn Draft.add_store(edit self, name: Str, words: [Str]) {
   @total_memory = Amount.of(@total_memory + size) else fail problem("too much memory to count")
   mode: Mode = if fields.has("protected") { :protected } else { :overwrite }
   @stores[name] = StoreDraft { mode, size, packet_size }
+  @check_contact_limits()
 }
 
 fn Draft.count_bits(edit self, times: [Span], rate: Rate) {
@@ -121,7 +162,7 @@ fn Draft.count_bits(edit self, times: [Span], rate: Rate) {
 
 fn Draft.add_observations(edit self, line: Int, name: Str, words: [Str]) {
   fields = Fields.parse(words, ["at", "for", "rate", "every", "times"])
-  (times, rate) = (fields.windows(), fields.rate())
+  (times, rate) = (@count_windows(fields), fields.rate())
   @count_bits(times, rate)
   edit target = @stores.get(name) else fail problem("no store named `{name}` comes before this")
   for time in times {
@@ -131,12 +172,20 @@ fn Draft.add_observations(edit self, line: Int, name: Str, words: [Str]) {
 
 fn Draft.add_contacts(edit self, line: Int, station: Str, words: [Str]) {
   fields = Fields.parse(words, ["at", "for", "rate", "every", "times"], flags: ["no-uplink"])
-  (times, rate) = (fields.windows(), fields.rate())
+  (times, rate) = (@count_windows(fields), fields.rate())
   @count_bits(times, rate)
   has_uplink = not fields.has("no-uplink")
   for time in times {
     @contacts.push(Numbered { line, item: Contact { station, time, rate, has_uplink } })
+    @contact_seconds += time.size()
   }
+
+  @check_contact_limits()
+}
+
+fn Draft.add_fades(edit self, words: [Str]) {
+  times = @count_windows(Fields.parse(words, ["at", "for", "every", "times"]))
+  @fades.append(times)
 }
 
 fn Draft.add_line(edit self, line: Int, bytes: [u8]) {
@@ -151,8 +200,7 @@ fn Draft.add_line(edit self, line: Int, bytes: [u8]) {
     ["store", name, ..] => @add_store(name, words[2..])
     ["observe", name, ..] => @add_observations(line, name, words[2..])
     ["contact", station, ..] => @add_contacts(line, station, words[2..])
-    ["fade", ..] =>
-      @fades.append(Fields.parse(words[1..], ["at", "for", "every", "times"]).windows())
+    ["fade", ..] => @add_fades(words[1..])
     else => fail problem("expected `store NAME`, `observe NAME`, `contact STATION` or `fade`")
   }
 }

@@ -82,6 +82,34 @@ test "numbers that would overflow are refused" {
     == "2: the repeats go on too long to count"
 }
 
+const too_many_windows = "a plan can have at most 10,000,000 observations, contacts and fades"
+
+test "too many repeats are refused before they're made" {
+  line = each("fade", "observe a rate 1bps", "contact x rate 1bps")
+  repeats = "at 0s for 1s every 1s times"
+  expect complaint("{line} {repeats} {each(10_000_001, 100_000_000_000_000)}")
+    == "2: {too_many_windows}"
+  expect complaint("{line} at 0s for 1s\nfade {repeats} 10000000") == "3: {too_many_windows}"
+}
+
+test "the limit on contacts counts every store, whichever line comes last" {
+  stores = List.filled_by(1999, i => "store s{i} size 1kB packet 1kB protected").join("\n")
+  contacts = "contact x at 0s for 1s rate 1bps every 1s times"
+  too_many = "2001: the contacts times the stores can be at most 2,000,000"
+  expect complaint("{stores}\n{contacts} 1000") == "accepted"
+  expect complaint("{stores}\n{contacts} 1001") == too_many
+  expect complaint("{contacts} 1001\n{stores}") == too_many.replace("2001", "2000")
+}
+
+test "contacts that would take too long to simulate are refused" {
+  longest = "contact x at 0s for 50000000000s rate 1bps every 50000000000s times 2"
+  too_long = "the seconds of contact times the stores can be at most 100,000,000,000"
+  expect complaint(longest) == "accepted"
+  expect complaint("{longest}\ncontact y at 9999999d for 1s rate 1bps") == "3: {too_long}"
+  expect complaint("{longest}\nstore b size 1kB packet 1kB protected") == "3: {too_long}"
+  expect complaint("contact x at 0s for 999999999999d rate 1bps") == "2: {too_long}"
+}
+
 test "each store needs a source number of its own" {
   lines = List.filled_by(2047, i => "store s{i} size 1kB packet 1kB protected")
   expect complaint(lines[..2046].join("\n")) == "accepted"
