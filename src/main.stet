@@ -1,10 +1,12 @@
 import cli
 import io
+import runtime
 import system
 import ./advice { Trial }
 import ./plan_file
 import ./report
 import ./simulation
+import ./units
 
 // Simulates a satellite's data stores and ground contacts, and reports what would be lost. It exits
 // with 0 if nothing is, and with 1 if something is.
@@ -24,12 +26,21 @@ fn refuse(message: Str) -> u8 {
   io.report(bad_input, "recorder: {system.unquoted_line(message)}")
 }
 
+fn computer_has_room_for(bytes: Int) -> Bool {
+  Size.of(bytes) is some(size) and runtime.reserve(size) is not none
+}
+
 fn main() -> u8 {
   options = cli.read<Options>("recorder") catch e { return cli.report(e) }
   text = io.reader_or_stdin(options.plan.path()).read_all() catch e { return refuse("{e}") }
   plan = plan_file.parse(text) catch mistake {
     line = mistake.line else return refuse(mistake.message)
     return refuse("line {line}: {mistake.message}")
+  }
+
+  if not options.quick and not computer_has_room_for(plan.ring_bytes()) {
+    needed = units.rough_size(plan.ring_bytes())
+    return refuse("this computer has no room for {needed} of stores, so use --quick")
   }
 
   outcome = simulation.run(plan, plan.sizes, if options.quick { :pointers } else { :packets })

@@ -7,6 +7,11 @@ import ./store { Mode }
 
 pub data Instrument { name: Text, mode: Mode, packet_size: PacketSize, schedule: Schedule }
 
+// How many of a store's slots need real memory, which is only those that the schedule could reach.
+pub fn Instrument.ring_slots(self, size: Int) -> Int {
+  min(size / @packet_size, @schedule.packet_count)
+}
+
 pub data Plan {
   instruments: List<Instrument>,
   sizes: List<Int>,  // The size of each instrument's store.
@@ -17,6 +22,13 @@ pub data Plan {
 }
 
 pub fn Plan.memory(self) -> Int { @sizes.sum() }
+
+// How much of the computer's memory the stores take in a run with real packets.
+pub fn Plan.ring_bytes(self) -> Int {
+  var total = 0
+  for index, each in @instruments { total += each.ring_slots(@sizes[index]) * each.packet_size }
+  total
+}
 
 pub fn Plan.produced_bytes(self) -> Int {
   @instruments.sum(each => each.schedule.packet_count * each.packet_size)

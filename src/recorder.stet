@@ -27,12 +27,10 @@ pub fn Recorder.new(instrument: Instrument, size: Int) -> Recorder {
   Recorder { instrument, store, ring: none, progress: Progress.new(instrument.schedule) }
 }
 
-// Gives the store real memory, before anything is recorded. Slots that the whole schedule would
-// never reach aren't allocated.
-pub fn Recorder.add_ring(edit self, source: Source) {
+// Gives the store real memory, before anything is recorded.
+pub fn Recorder.add_ring(edit self, source: Source, slots: Int) {
   require @store.produced == 0
 
-  slots = min(@store.slots, @instrument.schedule.packet_count)
   if slots > 0 { @ring = Ring.new(source, @instrument.packet_size, slots) }
 }
 

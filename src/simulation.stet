@@ -33,7 +33,10 @@ pub fn run(plan: Plan, sizes: [Int], detail: Detail) -> Outcome {
   var recorders = List<Recorder>()
   for index, instrument in plan.instruments {
     var recorder = Recorder.new(instrument, sizes[index])
-    if detail is :packets { recorder.add_ring(source: index) }
+    if detail is :packets {
+      recorder.add_ring(source: index, slots: instrument.ring_slots(sizes[index]))
+    }
+
     recorders.push(recorder)
   }
 

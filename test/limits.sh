@@ -19,3 +19,19 @@ expect_run "observe a rate 8kbps $repeated 10000000" 1 'overwritten  0-9998999'
 expect_run "fade $repeated 10000000\nfade at 0s for 1s" 2 'recorder: line 3: a plan can have at most'
 expect_run "contact x rate 8kbps $repeated 2000000" 0 'Nothing is lost.'
 expect_run "contact x rate 8kbps $repeated 2000001" 2 'recorder: line 2: the contacts times'
+
+# Stores that the computer has no room for need --quick, but only if the schedule would fill them.
+printf 'store a size 100000TB packet 1kB overwrite\nobserve a at 0s for 1s rate 8kbps\n' > plan
+"$PROGRAM" plan > out
+echo 'observe a at 1s for 500000s rate 800Gbps' >> plan
+"$PROGRAM" --quick plan > out
+code=0
+"$PROGRAM" plan 2> out || code=$?
+[ "$code" = 2 ]
+grep -qx 'recorder: this computer has no room for 50000TB of stores, so use --quick' out
+
+printf 'store a size 1GB packet 1kB overwrite\nobserve a at 0s for 1s rate 8Gbps\n' > plan
+code=0
+STET_MEMORY=500M "$PROGRAM" plan 2> out || code=$?
+[ "$code" = 2 ]
+grep -qx 'recorder: this computer has no room for 1GB of stores, so use --quick' out
