@@ -35,6 +35,8 @@ pub fn Plan.produced_bytes(self) -> Int {
 }
 
 pub fn Plan.end(self) -> Int {
+  claim every each in @instruments { each.schedule.end() <= result }
+
   var end = @contacts.last()?.time.end else 0
   for instrument in @instruments { end = max(end, instrument.schedule.end()) }
   end

@@ -19,10 +19,31 @@ pub type Recorder {
   // loses one.
   deadline: Deadline? = none,
 }
+  // The store has been offered every packet that's finished so far, and no other.
+  claim @store.produced == @instrument.schedule.made_by(@progress.time)
+
+  claim identical(@progress.schedule, @instrument.schedule)
 
 data Deadline { number: Int, finished_at: Int? }
 
+// Whether this is the instrument's recorder, with a store of its mode and of this size.
+pub spec fn Recorder.is_for(self, instrument: Instrument, size: Int) -> Bool {
+  identical(@instrument, instrument)
+    and @store.mode == instrument.mode
+    and @store.slots == size / instrument.packet_size
+}
+
+// Whether this is the same instrument and the same store as `earlier`, whatever it now holds.
+pub spec fn Recorder.continues(self, earlier: Recorder) -> Bool {
+  identical(@instrument, earlier.instrument)
+    and @store.mode == earlier.store.mode
+    and @store.slots == earlier.store.slots
+}
+
 pub fn Recorder.new(instrument: Instrument, size: Int) -> Recorder {
+  claim result.is_for(instrument, size)
+
+  proof schedule.none_made_at_start(instrument.schedule)
   store = Store.new(instrument.mode, slots: size / instrument.packet_size)
   Recorder { instrument, store, ring: none, progress: Progress.new(instrument.schedule) }
 }
@@ -36,6 +57,8 @@ pub fn Recorder.add_ring(edit self, source: Source, slots: Int) {
 
 // Offers the store every packet that the instrument has finished by this time.
 pub fn Recorder.record_until(edit self, now: Int) {
+  claim @continues(old self) and @store.produced == @instrument.schedule.made_by(now)
+
   count = @progress.finished_by(now) - @store.produced
   if count == 0 { return }
   first = @store.recorded

@@ -140,6 +140,8 @@ pub proof fn all_made_by_end(schedule: Schedule, time: Int) {
   made_in_first(schedule, schedule.entries.size, time)
 }
 
+pub proof fn none_made_at_start(schedule: Schedule) { claim schedule.made_by(0) == 0 }
+
 // Only one observation is under way at a time.
 proof fn made_by_in_entry(schedule: Schedule, at: Int, time: Int) {
   require 0 <= at < schedule.entries.size

@@ -1,6 +1,7 @@
 // Runs a plan from start to end, and divides each second of each contact among the stores.
 import ./link { Contact, Link }
-import ./plan { Plan }
+import ./plan { Instrument, Plan }
+import ./schedule
 import ./recorder { Recorder }
 import ./spans { Span }
 import ./store { Store }
@@ -26,12 +27,28 @@ pub data Outcome { contacts: List<ContactOutcome>, stores: List<StoreOutcome> }
 
 pub fn Outcome.lost_bytes(self) -> Int { @stores.sum(each => each.lost_bytes) }
 
+// Whether each packet in the instrument's schedule is counted once, by a store of its mode and of
+// this size, and the lost ones make up `lost_bytes`.
+pub spec fn StoreOutcome.accounts_for(self, instrument: Instrument, size: Int) -> Bool {
+  lost = @store.overwritten.total + @store.refused.total
+  @store.mode == instrument.mode
+    and @store.slots == size / instrument.packet_size
+    and @store.produced == instrument.schedule.packet_count
+    and @store.confirmed + @store.stored() + lost == instrument.schedule.packet_count
+    and @lost_bytes == lost * instrument.packet_size
+}
+
 // Runs the plan with stores of these sizes, in place of its own.
 pub fn run(plan: Plan, sizes: [Int], detail: Detail) -> Outcome {
   require sizes.size == plan.instruments.size
+  claim result.stores.size == plan.instruments.size
+  claim every i, each in result.stores { each.accounts_for(plan.instruments[i], sizes[i]) }
 
   var recorders = List<Recorder>()
   for index, instrument in plan.instruments {
+    invariant recorders.size == index
+    invariant every i, each in recorders { each.is_for(plan.instruments[i], sizes[i]) }
+
     var recorder = Recorder.new(instrument, sizes[index])
     if detail is :packets {
       recorder.add_ring(source: index, slots: instrument.ring_slots(sizes[index]))
@@ -40,9 +57,25 @@ pub fn run(plan: Plan, sizes: [Int], detail: Detail) -> Outcome {
     recorders.push(recorder)
   }
 
-  contacts = plan.contacts.map(contact => run_contact(contact, plan.fades, edit recorders))
+  var contacts = List<ContactOutcome>()
+  for contact in plan.contacts {
+    invariant recorders.size == sizes.size
+    invariant every i, each in recorders { each.is_for(plan.instruments[i], sizes[i]) }
+
+    contacts.push(run_contact(contact, plan.fades, edit recorders))
+  }
+
   end = plan.end()
-  for edit recorder in recorders { recorder.record_until(end) }
+  for index, edit recorder in recorders {
+    invariant every i, each in recorders { each.is_for(plan.instruments[i], sizes[i]) }
+    invariant every i in 0..index {
+      recorders[i].store.produced == plan.instruments[i].schedule.packet_count
+    }
+
+    recorder.record_until(end)
+    proof schedule.all_made_by_end(recorder.instrument.schedule, end)
+  }
+
   stores = recorders.map(each => StoreOutcome {
     store: each.store,
     peak_fill: each.peak_fill,
@@ -54,6 +87,8 @@ pub fn run(plan: Plan, sizes: [Int], detail: Detail) -> Outcome {
 }
 
 fn run_contact(contact: Contact, fades: [Span], edit recorders: [Recorder]) -> ContactOutcome {
+  claim every i, each in recorders { each.continues(old recorders[i]) }
+
   var shares = List<Share>()
   for edit recorder in recorders {
     recorder.record_until(contact.time.start)
