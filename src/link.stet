@@ -8,7 +8,11 @@ pub data Contact { station: Text, time: Span, rate: Rate, has_uplink: Bool }
   where time.start < time.end
 
 // In bytes.
-pub fn Contact.capacity(self) -> Int { @time.size() * @rate / 8 }
+pub fn Contact.capacity(self) -> Int {
+  claim result * 8 <= (@time.end - @time.start) * @rate < result * 8 + 8
+
+  @time.size() * @rate / 8
+}
 
 // Packets that go down one after another, and either all meet a fade or all miss it.
 pub data Burst { count: Int, is_faded: Bool }

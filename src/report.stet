@@ -13,14 +13,22 @@ fn section(title: Str, rows: [List<Text>], word_columns: Int) -> Text {
   "{title}\n{unicode.format_table(rows, alignments)}"
 }
 
+fn carried_text(carried: Int, capacity: Int) -> Text {
+  proved require carried <= capacity
+
+  "{rough_size(carried)} of {rough_size(capacity)}"
+}
+
 fn contacts_section(plan: Plan, outcome: Outcome) -> Text {
+  proved require outcome.keeps_to_capacities(plan)
+
   var rows: List<List<Text>> = [
     ["start", "station", "carried", "store", "new", "repeats", "missed", "fill before", "after"],
   ]
   for at, contact in plan.contacts {
     done = outcome.contacts[at]
     station = if contact.has_uplink { "{contact.station}" } else { "{contact.station} (no uplink)" }
-    carried = "{rough_size(done.carried)} of {rough_size(contact.capacity())}"
+    carried = carried_text(done.carried, contact.capacity())
     heading: List<Text> = [clock(contact.time.start), station, carried]
     for index, share in done.shares {
       instrument = plan.instruments[index]
@@ -92,6 +100,8 @@ fn losses_section(plan: Plan, outcome: Outcome) -> Text {
 
 // The outcome has to be for the plan's own sizes.
 pub fn outcome_text(plan: Plan, outcome: Outcome) -> Text {
+  proved require outcome.keeps_to_capacities(plan)
+
   contacts = if plan.contacts.is_empty() {
     "There are no contacts.\n"
   } else {

@@ -3,7 +3,6 @@ import ./link { Contact, Link }
 import ./plan { Instrument, Plan }
 import ./schedule
 import ./recorder { Recorder }
-import ./spans { Span }
 import ./store { Store }
 import ./urgency { Urgency }
 
@@ -19,7 +18,46 @@ pub data Share {
   missed: Int = 0,
 }
 
+pub spec fn Share.sent(self) -> Int { @new + @repeats }
+
+spec data Counts { new: Int, repeats: Int, missed: Int }
+
+spec fn Share.counts(self) -> Counts { Counts { new: @new, repeats: @repeats, missed: @missed } }
+
+spec fn Share.since(self, earlier: Share) -> Counts {
+  Counts {
+    new: @new - earlier.new,
+    repeats: @repeats - earlier.repeats,
+    missed: @missed - earlier.missed,
+  }
+}
+
+// Whether these are just the packets that the store sent between two states, and it confirmed all
+// of them but the missed ones.
+spec fn Counts.lead_from(self, before: Store, after: Store) -> Bool {
+  sent = @new + @repeats
+  @new >= 0
+    and @repeats >= 0
+    and 0 <= @missed <= sent
+    and after.transmitted == before.transmitted + sent
+    and after.confirmed == before.confirmed + sent - @missed
+}
+
 pub data ContactOutcome { carried: Int, shares: List<Share> }
+
+spec fn bytes_in(shares: [Share], instruments: [Instrument]) -> Int {
+  opaque
+  range_list(0, min(shares.size, instruments.size))
+    .sum(i => shares[i].sent() * instruments[i].packet_size)
+}
+
+// Whether `carried` is all the bytes in the stores' shares, and is within the contact's capacity.
+pub spec fn ContactOutcome.fits(self, contact: Contact, instruments: [Instrument]) -> Bool {
+  @shares.size == instruments.size
+    and @carried == bytes_in(@shares, instruments)
+    and @carried * 8 <= (contact.time.end - contact.time.start) * contact.rate
+}
+
 pub data StoreOutcome { store: Store, peak_fill: Int, lost_bytes: Int }
 
 // These are in the order of the plan's contacts and instruments.
@@ -38,15 +76,33 @@ pub spec fn StoreOutcome.accounts_for(self, instrument: Instrument, size: Int) -
     and @lost_bytes == lost * instrument.packet_size
 }
 
+pub spec fn Outcome.keeps_to_capacities(self, plan: Plan) -> Bool {
+  @contacts.size == plan.contacts.size
+    and every at, each in @contacts { each.fits(plan.contacts[at], plan.instruments) }
+}
+
+// Whether the shares of the store at this index add up to all that it has sent and confirmed.
+spec fn add_up_to(contacts: [ContactOutcome], index: Int, store: Store) -> Bool {
+  store.transmitted == contacts.sum(each => each.shares.get(index)?.sent() else 0)
+    and store.confirmed
+      == store.transmitted - contacts.sum(each => each.shares.get(index)?.missed else 0)
+}
+
 // Runs the plan with stores of these sizes, in place of its own.
 pub fn run(plan: Plan, sizes: [Int], detail: Detail) -> Outcome {
   require sizes.size == plan.instruments.size
   claim result.stores.size == plan.instruments.size
   claim every i, each in result.stores { each.accounts_for(plan.instruments[i], sizes[i]) }
 
+  // No contact carries more than its capacity, and no store sends a packet that isn't counted in
+  // one.
+  claim result.keeps_to_capacities(plan)
+  claim every i, each in result.stores { add_up_to(result.contacts, i, each.store) }
+
   var recorders = List<Recorder>()
   for index, instrument in plan.instruments {
     invariant recorders.size == index
+    invariant every each in recorders { each.store.transmitted == 0 and each.store.confirmed == 0 }
     invariant every i, each in recorders { each.is_for(plan.instruments[i], sizes[i]) }
 
     var recorder = Recorder.new(instrument, sizes[index])
@@ -58,16 +114,20 @@ pub fn run(plan: Plan, sizes: [Int], detail: Detail) -> Outcome {
   }
 
   var contacts = List<ContactOutcome>()
-  for contact in plan.contacts {
+  for at, contact in plan.contacts {
+    invariant contacts.size == at
+    invariant every c, each in contacts { each.fits(plan.contacts[c], plan.instruments) }
+    invariant every i, each in recorders { add_up_to(contacts, i, each.store) }
     invariant recorders.size == sizes.size
     invariant every i, each in recorders { each.is_for(plan.instruments[i], sizes[i]) }
 
-    contacts.push(run_contact(contact, plan.fades, edit recorders))
+    contacts.push(run_contact(plan, contact, edit recorders))
   }
 
   end = plan.end()
   for index, edit recorder in recorders {
     invariant every i, each in recorders { each.is_for(plan.instruments[i], sizes[i]) }
+    invariant every i, each in recorders { add_up_to(contacts, i, each.store) }
     invariant every i in 0..index {
       recorders[i].store.produced == plan.instruments[i].schedule.packet_count
     }
@@ -86,32 +146,69 @@ pub fn run(plan: Plan, sizes: [Int], detail: Detail) -> Outcome {
   Outcome { contacts, stores }
 }
 
-fn run_contact(contact: Contact, fades: [Span], edit recorders: [Recorder]) -> ContactOutcome {
-  claim every i, each in recorders { each.continues(old recorders[i]) }
+// Whether each recorder is for the instrument at its index, and its share is all that it has sent
+// since `earlier`.
+spec fn are_tallied(
+  instruments: [Instrument],
+  earlier: [Recorder],
+  recorders: [Recorder],
+  shares: [Share],
+) -> Bool {
+  earlier.size == instruments.size
+    and recorders.size == instruments.size
+    and shares.size == instruments.size
+    and every i, each in recorders {
+      each.continues(earlier[i])
+        and each.instrument.packet_size == instruments[i].packet_size
+        and shares[i].counts().lead_from(earlier[i].store, each.store)
+    }
+}
 
-  var shares = List<Share>()
-  for edit recorder in recorders {
+fn run_contact(plan: Plan, contact: Contact, edit recorders: [Recorder]) -> ContactOutcome {
+  proved require recorders.size == plan.instruments.size
+  proved require every i, each in recorders { identical(each.instrument, plan.instruments[i]) }
+  claim result.fits(contact, plan.instruments)
+  claim are_tallied(plan.instruments, old recorders, recorders, result.shares)
+
+  var shares = List.filled(recorders.size, Share { fill_before: 0 })
+  for index, edit recorder in recorders {
+    invariant are_tallied(plan.instruments, old recorders, recorders, shares)
+    invariant bytes_in(shares, plan.instruments) == 0
+
     recorder.record_until(contact.time.start)
-    shares.push(Share { fill_before: recorder.store.fill() })
+    shares[index].fill_before = recorder.store.fill()
     if contact.has_uplink { recorder.hear_report() }
   }
 
-  var link = Link.new(contact, fades)
+  var link = Link.new(contact, plan.fades)
   var urgencies = List<Urgency?>.filled(recorders.size, none)
   for now in contact.time.start..contact.time.end {
+    invariant are_tallied(plan.instruments, old recorders, recorders, shares)
+    invariant bytes_in(shares, plan.instruments) == link.carried
+
     link.begin_second(now)
     for index, edit recorder in recorders {
+      invariant are_tallied(plan.instruments, old recorders, recorders, shares)
+
       recorder.record_until(now)
       urgencies[index] = recorder.urgency()
     }
 
     while link.is_free() and urgency.most_urgent(urgencies) is some(index) {
+      invariant are_tallied(plan.instruments, old recorders, recorders, shares)
+      invariant bytes_in(shares, plan.instruments) == link.carried
+
+      spec before = shares
       send_waiting(edit recorders[index], edit link, edit shares[index])
+      proof one_share_changes(before, shares, index, plan.instruments)
       urgencies[index] = none
     }
   }
 
   for index, edit recorder in recorders {
+    invariant are_tallied(plan.instruments, old recorders, recorders, shares)
+    invariant bytes_in(shares, plan.instruments) == link.carried
+
     recorder.record_until(contact.time.end)
     if contact.has_uplink { recorder.hear_report() }
     shares[index].fill_after = recorder.store.fill()
@@ -122,6 +219,11 @@ fn run_contact(contact: Contact, fades: [Span], edit recorders: [Recorder]) -> C
 
 // Gives one store the link, until this second is used up or it has nothing more that fits.
 fn send_waiting(edit recorder: Recorder, edit link: Link, edit share: Share) {
+  claim recorder.continues(old recorder)
+  claim share.since(old share).lead_from(old recorder.store, recorder.store)
+  claim link.carried - old link.carried
+    == (share.sent() - (old share).sent()) * recorder.instrument.packet_size
+
   packet_size = recorder.instrument.packet_size
   while link.is_free() and link.has_time_for(packet_size) {
     waiting = recorder.store.waiting().size()
@@ -136,4 +238,18 @@ fn send_waiting(edit recorder: Recorder, edit link: Link, edit share: Share) {
     if burst.is_faded { share.missed += burst.count }
     recorder.send(burst)
   }
+}
+
+proof fn one_share_changes(before: [Share], after: [Share], index: Int, instruments: [Instrument]) {
+  require 0 <= index < instruments.size and before.size == instruments.size
+  require after.size == before.size and after == before.with_item_at(index, after[index])
+  claim bytes_in(after, instruments) - bytes_in(before, instruments)
+    == (after[index].sent() - before[index].sent()) * instruments[index].packet_size
+
+  sum_differs_at(
+    range_list(0, instruments.size),
+    index,
+    i => before[i].sent() * instruments[i].packet_size,
+    i => after[i].sent() * instruments[i].packet_size,
+  )
 }

@@ -1,4 +1,5 @@
 import ./plan_file
+import ./spans { Span }
 
 fn outcome_of(text: Str) -> Outcome {
   plan = plan_file.parse(text)

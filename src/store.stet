@@ -24,6 +24,7 @@ pub type Store {
 
   pub readonly produced: Int = 0,
   pub readonly confirmed: Int = 0,
+  pub readonly transmitted: Int = 0,  // This counts a packet each time that it's sent.
 
   // These hold numbers. A store that overwrites refuses nothing, so its positions are numbers too.
   pub readonly overwritten: Spans = Spans.new(),
@@ -80,6 +81,7 @@ spec fn Store.next_to_send(self) -> Int {
 pub fn Store.record(edit self, count: Int) {
   require count >= 0
   claim @produced == old @produced + count and @confirmed == old @confirmed
+  claim @transmitted == old @transmitted
 
   // A protected store erases nothing here, and refuses just the packets that it has no slot for.
   claim if @mode is :protected {
@@ -142,6 +144,7 @@ pub fn Store.send(edit self, count: Int, arrived: Bool) {
   require 1 <= count <= @waiting().size()
   spec first = old @waiting().start
   claim @released == old @released and @recorded == old @recorded
+  claim @transmitted == old @transmitted + count
 
   // Only the packets that arrived are confirmed.
   claim @confirmed == old @confirmed + if arrived { count } else { 0 }
@@ -152,6 +155,7 @@ pub fn Store.send(edit self, count: Int, arrived: Bool) {
   }
 
   start = @waiting().start
+  @transmitted += count
   if @has_requests() { @requested.remove_lowest(count) } else { @sent += count }
   if arrived { @confirmed += count } else { @missed.add(Span { start, end: start + count }) }
 }
