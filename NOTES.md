@@ -4,6 +4,7 @@
 - **When does the ground confirm?** SPEC.md doesn't say. Here it reports at the start and at the end of each contact that has an uplink, so a packet that's missed in one contact is repeated in a later one.
 - **Is a packet lost if it reached the ground, but was overwritten before the satellite heard so?** Here it isn't. It counts as confirmed, since the ground has it.
 - **What is "closest to overflowing"?** Here it's closest in time, going by the instrument's schedule, and not the fullest. A full store whose instrument is off can wait.
+- **Does a packet that was sent, but not yet released, take up room?** In the fill it does, but in the overflow time it doesn't, even at a station with no uplink. That time is when the backlog, the slots from the oldest waiting packet to the newest, would outgrow the store. The slots before it are waiting for a report, and giving their store the link wouldn't free them any sooner. So until the next report, a protected store can refuse packets before its overflow time, and another store can overwrite a packet that was missed.
 - **What is a "better" division?** Here it loses fewer bytes in all, or as few with a lower peak in its fullest store. Every instrument's bytes count alike, but a protected store is never made to lose more.
 - **Can one instrument's packets differ in size?** Here they can't.
 

@@ -75,7 +75,7 @@ Any line but `store` repeats if you add `every TIME times N`. Times are whole se
 ## How it works
 Each store has three pointers: how far it has **recorded**, how far it has **sent**, and how far the ground's confirmations have **released** it. The ground reports at the start and the end of each contact with an uplink. The store then releases everything before the first missed packet, and queues the missed ones as repeats. A store's fill is all that it hasn't released, so it includes confirmed packets behind a missed one.
 
-Each second of a contact goes first to the store that would overflow soonest, by its instrument's schedule. A store sends its repeats before its new data, and recording carries on meanwhile.
+Each second of a contact goes first to the store that would overflow soonest, by its instrument's schedule. That time counts only the store's backlog, from its oldest waiting packet on. Earlier packets that were sent but not released count as free room, even at a station with no uplink, so a protected store may refuse packets before then. A store sends its repeats before its new data, and recording carries on meanwhile.
 
 ## What's proved, and what's tested
 Proved, for a store's pointers under any order of recording, sending and reports:

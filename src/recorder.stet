@@ -23,6 +23,9 @@ pub type Recorder {
   claim @store.produced == @instrument.schedule.made_by(@progress.time)
 
   claim identical(@progress.schedule, @instrument.schedule)
+  claim if @deadline is some(known) {
+    @instrument.schedule.finishes_at(known.number, known.finished_at)
+  }
 
 data Deadline { number: Int, finished_at: Int? }
 
@@ -71,18 +74,47 @@ pub fn Recorder.record_until(edit self, now: Int) {
   }
 }
 
+// Whether the backlog would have outgrown the store by this time, if it sent nothing more.
+pub spec fn Recorder.overflows_by(self, time: Int) -> Bool {
+  @store.backlog() + (@instrument.schedule.made_by(time) - @store.produced) > @store.slots
+}
+
+// Whether this is the first second at which it would have. None stands for never.
+pub spec fn Recorder.first_overflows_at(self, second: Int?) -> Bool {
+  every time: Int {
+    @overflows_by(time) == (second is some(first) and first <= time)
+  }
+}
+
 // Returns none if no packet is waiting.
 pub fn Recorder.urgency(edit self) -> Urgency? {
-  waiting = @store.waiting()
-  if waiting.size() == 0 { return none }
+  claim @continues(old self) and identical(@store, old @store)
+  claim (result is none) == (@store.waiting().size() == 0)
+  claim if result is some(found) {
+    @first_overflows_at(found.overflows_at)
+      and found.backlog == @store.backlog()
+      and found.slots == @store.slots
+  }
 
-  // What's been sent already is expected to arrive, so only the backlog counts against the room.
-  backlog = @store.recorded - waiting.start
+  if @store.waiting().size() == 0 { return none }
+
+  // Only the backlog counts against the room, even with no uplink. The link can't free the slots
+  // before it any sooner, since they're only waiting for the ground's report.
+  backlog = @store.backlog()
   one_too_many = @store.produced + @store.slots - backlog
-  Urgency { overflows_at: @finish_time(one_too_many), backlog, slots: @store.slots }
+  overflows_at = @finish_time(one_too_many)
+  prove every time: Int {
+    @overflows_by(time) == (overflows_at is some(first) and first <= time)
+  } by {
+    schedule.made_once_finished(@instrument.schedule, one_too_many, overflows_at, time)
+  }
+
+  Urgency { overflows_at, backlog, slots: @store.slots }
 }
 
 fn Recorder.finish_time(edit self, number: Int) -> Int? {
+  claim @instrument.schedule.finishes_at(number, result)
+
   if @deadline is some(known) and known.number == number { return known.finished_at }
   finished_at = @instrument.schedule.time_of(number)?.end
   @deadline = Deadline { number, finished_at }

@@ -142,6 +142,34 @@ pub proof fn all_made_by_end(schedule: Schedule, time: Int) {
 
 pub proof fn none_made_at_start(schedule: Schedule) { claim schedule.made_by(0) == 0 }
 
+// A packet is among those that are made from the second in which it's finished, and not before.
+pub proof fn made_once_finished(schedule: Schedule, number: Int, finished_at: Int?, time: Int) {
+  require schedule.finishes_at(number, finished_at)
+  claim (number < schedule.made_by(time)) == (finished_at is some(second) and second <= time)
+
+  if finished_at is some(second) {
+    if second <= time {
+      made_by_grows(schedule, second, time)
+    } else {
+      made_by_grows(schedule, time, second - 1)
+    }
+  } else {
+    made_by_grows(schedule, time, max(time, schedule.end()))
+    all_made_by_end(schedule, max(time, schedule.end()))
+  }
+}
+
+proof fn made_by_grows(schedule: Schedule, earlier: Int, later: Int) {
+  require earlier <= later
+  claim schedule.made_by(earlier) <= schedule.made_by(later)
+
+  sum_le(
+    schedule.entries,
+    entry => entry.observation.packets_by(earlier, schedule.packet_size),
+    entry => entry.observation.packets_by(later, schedule.packet_size),
+  )
+}
+
 // Only one observation is under way at a time.
 proof fn made_by_in_entry(schedule: Schedule, at: Int, time: Int) {
   require 0 <= at < schedule.entries.size

@@ -65,3 +65,17 @@ test "a small packet takes the end of a contact that a more urgent one doesn't f
     """)
   expect outcome.contacts[0].shares.map(share => share.new) == [0, 2]
 }
+
+// The radar is full, and refuses a packet at 1m11s whoever sends. After its first 5 packets its
+// backlog would fit until 1m16s, so the camera, which overflows at 1m15s, gets the last second.
+test "packets that were sent count as free room, even at a station with no uplink" {
+  outcome = outcome_of("""
+    store radar size 10kB packet 1kB protected
+    store camera size 10kB packet 1kB overwrite
+    observe radar at 0s for 10s rate 8kbps every 1m10s times 2
+    observe camera at 0s for 6s rate 8kbps every 1m10s times 2
+    contact Troll at 1m for 6s rate 8kbps no-uplink
+    """)
+  expect outcome.contacts[0].shares.map(share => share.new) == [5, 1]
+  expect outcome.stores[0].store.refused.runs == [Span { start: 10, end: 20 }]
+}

@@ -71,6 +71,10 @@ pub fn Store.waiting(self) -> Span {
   if @requested.runs.first() is some(run) { run } else { Span { start: @sent, end: @recorded } }
 }
 
+// The slots from the oldest waiting packet to the newest packet. It's less than the fill by the
+// packets before those, which have been sent but not released.
+pub fn Store.backlog(self) -> Int { @recorded - @waiting().start }
+
 pub fn Store.has_requests(self) -> Bool { not @requested.runs.is_empty() }
 
 spec fn Store.next_to_send(self) -> Int {
@@ -112,6 +116,17 @@ pub fn Store.record(edit self, count: Int) {
     @refused.has(number)
       == (old @refused.has(number)
         or old @produced + @recorded - old @recorded <= number < @produced)
+  }
+
+  // A store whose backlog outgrows it really does lose a packet. A protected one does so sooner by
+  // as many packets as it has sent and not released.
+  claim if @mode is :overwrite and old @waiting().size() > 0 {
+    @overwritten.has(old @waiting().start) == (old @backlog() + count > @slots)
+  }
+
+  claim if @mode is :protected {
+    (@refused.total > old @refused.total) == (old @fill() + count > @slots)
+      and old @backlog() <= old @fill()
   }
 
   excess = count - (@slots - @fill())

@@ -1,7 +1,7 @@
 // Which store is closest to overflowing, and so gets the link next.
 
 pub data Urgency {
-  // When the store would run out of room if it sent nothing more, or none if it never would.
+  // When the backlog would outgrow the store if it sent nothing more, or none if it never would.
   overflows_at: Int?,
 
   // The slots from its oldest waiting packet to its newest, out of all that it has.
