@@ -21,8 +21,8 @@ pub type Link {
   pub readonly time: Span,
   pub readonly rate: Rate,
   fades: List<Span>,  // Those that aren't over yet, in bit times, with the next one last.
-  free_at: Int = 0,
-  second_ends_at: Int = 0,
+  pub readonly free_at: Int = 0,
+  pub readonly second_ends_at: Int = 0,
   pub readonly carried: Int = 0,  // In bytes.
 }
   // No contact carries more bytes than its capacity.
@@ -33,6 +33,7 @@ pub type Link {
 // The fades are in seconds, in order and apart. Those outside the contact don't matter.
 pub fn Link.new(contact: Contact, fades: [Span]) -> Link {
   claim result.time == contact.time and result.rate == contact.rate and result.carried == 0
+  claim result.free_at == 0 and result.second_ends_at == 0
 
   Contact { time, rate, .. } = contact
   first = fades.partition_point(fade => fade.end <= time.start)
@@ -45,9 +46,13 @@ pub fn Link.new(contact: Contact, fades: [Span]) -> Link {
   Link { time, rate, fades: in_bit_times }
 }
 
+// The link's clock at the start of this second.
+pub spec fn Link.clock_at(self, second: Int) -> Int { (second - @time.start) * @rate }
+
 // Moves on to the second that starts at `now`. Time that the link spent idle is gone.
 pub fn Link.begin_second(edit self, now: Int) {
   require @time.start <= now < @time.end
+  claim @free_at == max(old @free_at, @clock_at(now)) and @second_ends_at == @clock_at(now + 1)
 
   @free_at = max(@free_at, (now - @time.start) * @rate)
   @second_ends_at = (now + 1 - @time.start) * @rate
@@ -57,7 +62,11 @@ pub fn Link.begin_second(edit self, now: Int) {
 pub fn Link.is_free(self) -> Bool { @free_at < @second_ends_at }
 
 // Whether a packet that started now would end before the contact does.
-pub fn Link.has_time_for(self, packet_size: PacketSize) -> Bool { packet_size * 8 <= @bits_left() }
+pub fn Link.has_time_for(self, packet_size: PacketSize) -> Bool {
+  claim result == (@free_at + packet_size * 8 <= @clock_at(@time.end))
+
+  packet_size * 8 <= @bits_left()
+}
 
 fn Link.bits_left(self) -> Int { @time.size() * @rate - @free_at }
 
@@ -66,6 +75,10 @@ pub fn Link.transmit(edit self, packet_size: PacketSize, waiting: Int) -> Burst 
   require @is_free(), @has_time_for(packet_size), waiting >= 1
   claim 1 <= result.count <= waiting
   claim @carried == old @carried + result.count * packet_size
+
+  // The link is busy for just as long as the packets take, and they all start in this second.
+  claim @free_at - packet_size * 8 < @second_ends_at
+  claim @free_at == old @free_at + result.count * packet_size * 8
 
   bits = packet_size * 8
   var count = min(waiting, min((@second_ends_at - @free_at).ceil_div(bits), @bits_left() / bits))

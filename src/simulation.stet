@@ -146,33 +146,39 @@ pub fn run(plan: Plan, sizes: [Int], detail: Detail) -> Outcome {
   Outcome { contacts, stores }
 }
 
-// Whether each recorder is for the instrument at its index, and its share is all that it has sent
-// since `earlier`.
+spec fn are_for(recorders: [Recorder], instruments: [Instrument]) -> Bool {
+  recorders.size == instruments.size
+    and every i, each in recorders { identical(each.instrument, instruments[i]) }
+}
+
+// Whether each share has grown by just what its recorder has sent, since an earlier state of both.
 spec fn are_tallied(
-  instruments: [Instrument],
   earlier: [Recorder],
   recorders: [Recorder],
+  earlier_shares: [Share],
   shares: [Share],
 ) -> Bool {
-  earlier.size == instruments.size
-    and recorders.size == instruments.size
-    and shares.size == instruments.size
+  earlier.size == recorders.size
+    and earlier_shares.size == recorders.size
+    and shares.size == recorders.size
     and every i, each in recorders {
       each.continues(earlier[i])
-        and each.instrument.packet_size == instruments[i].packet_size
-        and shares[i].counts().lead_from(earlier[i].store, each.store)
+        and shares[i].since(earlier_shares[i]).lead_from(earlier[i].store, each.store)
     }
 }
 
 fn run_contact(plan: Plan, contact: Contact, edit recorders: [Recorder]) -> ContactOutcome {
-  proved require recorders.size == plan.instruments.size
-  proved require every i, each in recorders { identical(each.instrument, plan.instruments[i]) }
+  proved require are_for(recorders, plan.instruments)
   claim result.fits(contact, plan.instruments)
-  claim are_tallied(plan.instruments, old recorders, recorders, result.shares)
+  claim every i, each in recorders {
+    each.continues(old recorders[i])
+      and result.shares[i].counts().lead_from(old recorders[i].store, each.store)
+  }
 
   var shares = List.filled(recorders.size, Share { fill_before: 0 })
+  spec no_shares = shares
   for index, edit recorder in recorders {
-    invariant are_tallied(plan.instruments, old recorders, recorders, shares)
+    invariant are_tallied(old recorders, recorders, no_shares, shares)
     invariant bytes_in(shares, plan.instruments) == 0
 
     recorder.record_until(contact.time.start)
@@ -183,30 +189,18 @@ fn run_contact(plan: Plan, contact: Contact, edit recorders: [Recorder]) -> Cont
   var link = Link.new(contact, plan.fades)
   var urgencies = List<Urgency?>.filled(recorders.size, none)
   for now in contact.time.start..contact.time.end {
-    invariant are_tallied(plan.instruments, old recorders, recorders, shares)
+    invariant are_tallied(old recorders, recorders, no_shares, shares)
     invariant bytes_in(shares, plan.instruments) == link.carried
+    invariant link.second_ends_at == link.clock_at(now)
 
-    link.begin_second(now)
-    for index, edit recorder in recorders {
-      invariant are_tallied(plan.instruments, old recorders, recorders, shares)
-
-      recorder.record_until(now)
-      urgencies[index] = recorder.urgency()
-    }
-
-    while link.is_free() and urgency.most_urgent(urgencies) is some(index) {
-      invariant are_tallied(plan.instruments, old recorders, recorders, shares)
-      invariant bytes_in(shares, plan.instruments) == link.carried
-
-      spec before = shares
-      send_waiting(edit recorders[index], edit link, edit shares[index])
-      proof one_share_changes(before, shares, index, plan.instruments)
-      urgencies[index] = none
-    }
+    run_second(plan, now, edit recorders, edit link, edit shares, edit urgencies)
   }
 
+  // No second of the contact was left out.
+  prove link.second_ends_at == link.clock_at(contact.time.end)
+
   for index, edit recorder in recorders {
-    invariant are_tallied(plan.instruments, old recorders, recorders, shares)
+    invariant are_tallied(old recorders, recorders, no_shares, shares)
     invariant bytes_in(shares, plan.instruments) == link.carried
 
     recorder.record_until(contact.time.end)
@@ -217,8 +211,97 @@ fn run_contact(plan: Plan, contact: Contact, edit recorders: [Recorder]) -> Cont
   ContactOutcome { carried: link.carried, shares }
 }
 
+// Whether the store has a packet waiting that would end within the contact.
+spec fn can_send(recorder: Recorder, link: Link) -> Bool {
+  recorder.store.waiting().size() > 0
+    and link.free_at + recorder.instrument.packet_size * 8 <= link.clock_at(link.time.end)
+}
+
+// Whether no store that can send would overflow before the one at this index does.
+spec fn is_closest_to_overflowing(recorders: [Recorder], index: Int, link: Link) -> Bool {
+  0 <= index < recorders.size and every other in recorders {
+    if can_send(other, link) {
+      every time: Int {
+        if other.overflows_by(time) { recorders[index].overflows_by(time) }
+      }
+    }
+  }
+}
+
+// Whether the urgency is true of the recorder. One that has none can't use the rest of the second.
+spec fn describes(urgency: Urgency?, recorder: Recorder, link: Link) -> Bool {
+  known = urgency else return not (link.is_free() and can_send(recorder, link))
+  recorder.first_overflows_at(known.overflows_at)
+}
+
+// Divides the link's next second among the stores. The urgencies are only a place to work, which
+// saves allocating one in each second.
+fn run_second(
+  plan: Plan,
+  now: Int,
+  edit recorders: [Recorder],
+  edit link: Link,
+  edit shares: [Share],
+  edit urgencies: [Urgency?],
+) {
+  proved require link.second_ends_at == link.clock_at(now)
+  proved require are_for(recorders, plan.instruments)
+    and shares.size == recorders.size
+    and urgencies.size == recorders.size
+  claim link.second_ends_at == link.clock_at(now + 1)
+  claim are_tallied(old recorders, recorders, old shares, shares)
+  claim link.carried - old link.carried
+    == bytes_in(shares, plan.instruments) - bytes_in(old shares, plan.instruments)
+
+  // The link sends back to back from the start of the second, and is only left idle if no store can
+  // send any of what its instrument has made by now.
+  claim link.free_at
+    == max(old link.free_at, link.clock_at(now)) + (link.carried - old link.carried) * 8
+  claim every each in recorders { each.store.produced == each.instrument.schedule.made_by(now) }
+  claim if link.is_free() {
+    every each in recorders { not can_send(each, link) }
+  }
+
+  link.begin_second(now)
+  for index, edit recorder in recorders {
+    invariant are_tallied(old recorders, recorders, old shares, shares)
+    invariant every i in 0..index {
+      describes(urgencies[i], recorders[i], link)
+        and recorders[i].store.produced == recorders[i].instrument.schedule.made_by(now)
+    }
+
+    recorder.record_until(now)
+    urgencies[index] = recorder.urgency()
+  }
+
+  while link.is_free() and urgency.most_urgent(urgencies) is some(index) {
+    invariant are_tallied(old recorders, recorders, old shares, shares)
+    invariant link.carried - old link.carried
+      == bytes_in(shares, plan.instruments) - bytes_in(old shares, plan.instruments)
+    invariant every i, each in recorders { describes(urgencies[i], each, link) }
+    invariant every each in recorders {
+      each.store.produced == each.instrument.schedule.made_by(now)
+    }
+
+    spec before = shares
+    give_link(index, edit recorders, edit link, edit shares[index])
+    proof one_share_changes(before, shares, index, plan.instruments)
+    urgencies[index] = none
+  }
+}
+
 // Gives one store the link, until this second is used up or it has nothing more that fits.
+fn give_link(index: Int, edit recorders: [Recorder], edit link: Link, edit share: Share) {
+  proved require is_closest_to_overflowing(recorders, index, link)
+
+  send_waiting(edit recorders[index], edit link, edit share)
+}
+
 fn send_waiting(edit recorder: Recorder, edit link: Link, edit share: Share) {
+  claim not (link.is_free() and can_send(recorder, link))
+  claim link.free_at - old link.free_at == (link.carried - old link.carried) * 8
+    and link.free_at >= old link.free_at
+  claim recorder.store.produced == old recorder.store.produced
   claim recorder.continues(old recorder)
   claim share.since(old share).lead_from(old recorder.store, recorder.store)
   claim link.carried - old link.carried
