@@ -36,11 +36,14 @@ pub spec fn Recorder.is_for(self, instrument: Instrument, size: Int) -> Bool {
     and @store.slots == size / instrument.packet_size
 }
 
+pub spec fn Recorder.has_ring(self) -> Bool { @ring is not none }
+
 // Whether this is the same instrument and the same store as `earlier`, whatever it now holds.
 pub spec fn Recorder.continues(self, earlier: Recorder) -> Bool {
   identical(@instrument, earlier.instrument)
     and @store.mode == earlier.store.mode
     and @store.slots == earlier.store.slots
+    and @has_ring() == earlier.has_ring()
 }
 
 pub fn Recorder.new(instrument: Instrument, size: Int) -> Recorder {
@@ -123,6 +126,17 @@ fn Recorder.finish_time(edit self, number: Int) -> Int? {
 
 // Sends the first waiting packets.
 pub fn Recorder.send(edit self, burst: Burst) {
+  // With a ring, no packet is confirmed until the ground has checked its bytes.
+  spec first = old @store.waiting().start
+  claim before Store.send(_, count, arrived) {
+    if arrived and (old self).has_ring() {
+      Ring.downlink(
+        positions: Span { start: first, end: first + count },
+        is_faded: false,
+      ) returned _
+    }
+  }
+
   if @ring is some(ring) {
     start = @store.waiting().start
     ring.downlink(Span { start, end: start + burst.count }, burst.is_faded)

@@ -88,6 +88,12 @@ spec fn add_up_to(contacts: [ContactOutcome], index: Int, store: Store) -> Bool 
       == store.transmitted - contacts.sum(each => each.shares.get(index)?.missed else 0)
 }
 
+spec fn have_rings(recorders: [Recorder]) -> Bool {
+  every each in recorders {
+    each.has_ring() or each.instrument.schedule.packet_count <= 0
+  }
+}
+
 // Runs the plan with stores of these sizes, in place of its own.
 pub fn run(plan: Plan, sizes: [Int], detail: Detail) -> Outcome {
   require sizes.size == plan.instruments.size
@@ -102,6 +108,8 @@ pub fn run(plan: Plan, sizes: [Int], detail: Detail) -> Outcome {
   var recorders = List<Recorder>()
   for index, instrument in plan.instruments {
     invariant recorders.size == index
+    invariant if detail is :packets { have_rings(recorders) }
+
     invariant every each in recorders { each.store.transmitted == 0 and each.store.confirmed == 0 }
     invariant every i, each in recorders { each.is_for(plan.instruments[i], sizes[i]) }
 
@@ -116,10 +124,15 @@ pub fn run(plan: Plan, sizes: [Int], detail: Detail) -> Outcome {
   var contacts = List<ContactOutcome>()
   for at, contact in plan.contacts {
     invariant contacts.size == at
+    invariant if detail is :packets { have_rings(recorders) }
+
     invariant every c, each in contacts { each.fits(plan.contacts[c], plan.instruments) }
     invariant every i, each in recorders { add_up_to(contacts, i, each.store) }
     invariant recorders.size == sizes.size
     invariant every i, each in recorders { each.is_for(plan.instruments[i], sizes[i]) }
+
+    // A run with real packets sends none without checking it.
+    prove if detail is :packets { have_rings(recorders) }
 
     contacts.push(run_contact(plan, contact, edit recorders))
   }
@@ -167,6 +180,13 @@ spec fn are_tallied(
     }
 }
 
+// Whether the protected stores still hold every packet that they did earlier.
+spec fn keep_all(earlier: [Recorder], recorders: [Recorder]) -> Bool {
+  earlier.size == recorders.size and every i, each in recorders {
+    if each.store.mode is :protected { each.store.released == earlier[i].store.released }
+  }
+}
+
 fn run_contact(plan: Plan, contact: Contact, edit recorders: [Recorder]) -> ContactOutcome {
   proved require are_for(recorders, plan.instruments)
   claim result.fits(contact, plan.instruments)
@@ -175,10 +195,14 @@ fn run_contact(plan: Plan, contact: Contact, edit recorders: [Recorder]) -> Cont
       and result.shares[i].counts().lead_from(old recorders[i].store, each.store)
   }
 
+  // A station with no uplink can't confirm anything, so no protected store erases a packet for it.
+  claim if not contact.has_uplink { keep_all(old recorders, recorders) }
+
   var shares = List.filled(recorders.size, Share { fill_before: 0 })
   spec no_shares = shares
   for index, edit recorder in recorders {
     invariant are_tallied(old recorders, recorders, no_shares, shares)
+    invariant contact.has_uplink or keep_all(old recorders, recorders)
     invariant bytes_in(shares, plan.instruments) == 0
 
     recorder.record_until(contact.time.start)
@@ -190,6 +214,7 @@ fn run_contact(plan: Plan, contact: Contact, edit recorders: [Recorder]) -> Cont
   var urgencies = List<Urgency?>.filled(recorders.size, none)
   for now in contact.time.start..contact.time.end {
     invariant are_tallied(old recorders, recorders, no_shares, shares)
+    invariant contact.has_uplink or keep_all(old recorders, recorders)
     invariant bytes_in(shares, plan.instruments) == link.carried
     invariant link.second_ends_at == link.clock_at(now)
 
@@ -201,6 +226,7 @@ fn run_contact(plan: Plan, contact: Contact, edit recorders: [Recorder]) -> Cont
 
   for index, edit recorder in recorders {
     invariant are_tallied(old recorders, recorders, no_shares, shares)
+    invariant contact.has_uplink or keep_all(old recorders, recorders)
     invariant bytes_in(shares, plan.instruments) == link.carried
 
     recorder.record_until(contact.time.end)
@@ -250,6 +276,7 @@ fn run_second(
     and urgencies.size == recorders.size
   claim link.second_ends_at == link.clock_at(now + 1)
   claim are_tallied(old recorders, recorders, old shares, shares)
+  claim keep_all(old recorders, recorders)
   claim link.carried - old link.carried
     == bytes_in(shares, plan.instruments) - bytes_in(old shares, plan.instruments)
 
@@ -265,6 +292,7 @@ fn run_second(
   link.begin_second(now)
   for index, edit recorder in recorders {
     invariant are_tallied(old recorders, recorders, old shares, shares)
+    invariant keep_all(old recorders, recorders)
     invariant every i in 0..index {
       describes(urgencies[i], recorders[i], link)
         and recorders[i].store.produced == recorders[i].instrument.schedule.made_by(now)
@@ -276,6 +304,7 @@ fn run_second(
 
   while link.is_free() and urgency.most_urgent(urgencies) is some(index) {
     invariant are_tallied(old recorders, recorders, old shares, shares)
+    invariant keep_all(old recorders, recorders)
     invariant link.carried - old link.carried
       == bytes_in(shares, plan.instruments) - bytes_in(old shares, plan.instruments)
     invariant every i, each in recorders { describes(urgencies[i], each, link) }
@@ -302,6 +331,7 @@ fn send_waiting(edit recorder: Recorder, edit link: Link, edit share: Share) {
   claim link.free_at - old link.free_at == (link.carried - old link.carried) * 8
     and link.free_at >= old link.free_at
   claim recorder.store.produced == old recorder.store.produced
+  claim recorder.store.released == old recorder.store.released
   claim recorder.continues(old recorder)
   claim share.since(old share).lead_from(old recorder.store, recorder.store)
   claim link.carried - old link.carried
