@@ -10,6 +10,13 @@ pub data StoreTrial { lost: Int, peak_size: Int, peak_percent: Int }
 pub data Trial { sizes: List<Int>, stores: List<StoreTrial> }
 
 pub fn Trial.of(plan: Plan, sizes: [Int], outcome: Outcome) -> Trial {
+  claim result.sizes == sizes and result.stores.size == sizes.size
+  claim every i, each in result.stores {
+    i < outcome.stores.size
+      and each.lost == outcome.stores[i].lost_bytes
+      and each.peak_percent == outcome.stores[i].store.percent_of(outcome.stores[i].peak_fill)
+  }
+
   stores = List.filled_by(sizes.size, index => {
     each = outcome.stores[index]
     StoreTrial {
@@ -32,6 +39,31 @@ pub fn Trial.peak_percent(self) -> Int {
   @stores.map(store => store.peak_percent).max() else panic("a plan has a store")
 }
 
+// Whether the trial is what a simulation gives for a division of just the plan's memory.
+spec fn Trial.is_division_of(self, plan: Plan) -> Bool {
+  @sizes.sum() == plan.sizes.sum()
+    and Trial.run(plan, @sizes) returns _
+    and Trial.run(plan, @sizes) == self
+}
+
+// Whether no protected store loses more than it does now.
+spec fn Trial.spares_protected(self, plan: Plan, current: Trial) -> Bool {
+  every i, instrument in plan.instruments {
+    if instrument.mode is :protected {
+      i < @stores.size and i < current.stores.size and @stores[i].lost <= current.stores[i].lost
+    }
+  }
+}
+
+// Whether it loses less, or as little with every peak below the highest that there is now.
+spec fn Trial.beats(self, current: Trial) -> Bool {
+  saved = current.stores.sum(store => store.lost) - @stores.sum(store => store.lost)
+  if saved != 0 { return saved > 0 }
+  any fullest in current.stores {
+    every store in @stores { store.peak_percent < fullest.peak_percent }
+  }
+}
+
 // Lower is better, and each field only counts if those before it tie.
 data Score {
   extra_protected_loss: Int,
@@ -43,8 +75,20 @@ data Score {
 Score is Ordered
 
 fn score(plan: Plan, current: Trial, trial: Trial) -> Score {
+  claim result.extra_protected_loss >= 0
+  claim (result.extra_protected_loss == 0) == trial.spares_protected(plan, current)
+
   var extra_protected_loss = 0
   for index, instrument in plan.instruments {
+    invariant extra_protected_loss >= 0
+    invariant (extra_protected_loss == 0) == every i in 0..index {
+      if plan.instruments[i].mode is :protected {
+        i < trial.stores.size
+          and i < current.stores.size
+          and trial.stores[i].lost <= current.stores[i].lost
+      }
+    }
+
     if instrument.mode is :protected {
       extra_protected_loss += max(trial.stores[index].lost - current.stores[index].lost, 0)
     }
@@ -63,6 +107,8 @@ fn grain_of(memory: Int) -> Int {
 
 // Gives each store room for one packet, and shares the rest in proportion to the trial's peaks.
 fn in_proportion_to_peaks(plan: Plan, trial: Trial) -> List<Int>? {
+  claim if result is some(division) { division.sum() == plan.sizes.sum() }
+
   grain = grain_of(plan.memory())
   var sizes = plan.instruments.map(each => Int(each.packet_size).round_up(grain))
   spare = plan.memory() - sizes.sum()
@@ -79,6 +125,8 @@ fn in_proportion_to_peaks(plan: Plan, trial: Trial) -> List<Int>? {
 }
 
 fn resized(sizes: [Int], index: Int, change: Int) -> List<Int> {
+  claim result.sum() == sizes.sum() + change
+
   var changed = copy sizes
   changed[index] += change
   changed
@@ -89,11 +137,16 @@ const shortlist_size = 3
 const max_moves_of_a_size = 8
 
 type Search { plan: read Plan, current: read Trial, best: Trial }
+  claim @best == @current
+    or (@best.is_division_of(@plan) and @best.spares_protected(@plan, @current))
+  claim @best.sizes.sum() == @plan.sizes.sum()
 
 fn Search.score(self, trial: Trial) -> Score { score(@plan, @current, trial) }
 
 // Returns whether the trial is the best so far.
 fn Search.consider(edit self, trial: Trial) -> Bool {
+  proved require trial.is_division_of(@plan)
+
   is_better = @score(trial) < @score(@best)
   if is_better { @best = trial }
   is_better
@@ -127,6 +180,8 @@ fn Search.shortlist(self, change: Int) -> List<Int> {
 // Moves at least this many bytes, and enough to complete the receiver's last slot, since part of
 // one holds nothing. Returns none if the donor would have no room for a packet.
 fn Search.after_move(self, donor: Int, receiver: Int, bytes: Int) -> List<Int>? {
+  claim if result is some(sizes) { sizes.sum() == @plan.sizes.sum() }
+
   size = @best.sizes[receiver]
   in_whole_slots = (size + bytes).round_up(@plan.instruments[receiver].packet_size)
   moved = (in_whole_slots - size).round_up(grain_of(@plan.memory()))
@@ -159,6 +214,11 @@ fn Search.try_moves(edit self, bytes: Int) -> Bool {
 // Returns a division that loses less than the current one, or as little with a lower peak in its
 // fullest store. The search is local, so it can miss the best one.
 pub fn suggest(plan: Plan, current: Trial) -> Trial? {
+  require current.sizes == plan.sizes
+  claim if result is some(better) {
+    better.is_division_of(plan) and better.beats(current) and better.spares_protected(plan, current)
+  }
+
   if plan.sizes.size == 1 { return none }
   var search = Search { plan, current, best: current }
   search.try_proportions()
@@ -175,7 +235,6 @@ pub fn suggest(plan: Plan, current: Trial) -> Trial? {
   }
 
   best = search.best
-  if best.sizes.sum() != plan.memory() { panic("a division has to use the same memory") }
   if (best.lost(), best.peak_percent()) < (current.lost(), current.peak_percent()) {
     best
   } else {

@@ -64,7 +64,11 @@ pub fn Store.stored(self) -> Int { @missed.total + @requested.total + (@recorded
 pub fn Store.fill(self) -> Int { @recorded - @released }
 
 // This rounds down, so that only a full store is at 100.
-pub fn Store.percent_of(self, fill: Int) -> Int { Int(i128(fill) * 100 / @slots) }
+pub fn Store.percent_of(self, fill: Int) -> Int {
+  claim if fill >= 0 { result * @slots <= fill * 100 < (result + 1) * @slots }
+
+  Int(i128(fill) * 100 / @slots)
+}
 
 // The positions that go down next. Requested repeats are older than new data, so they go first.
 pub fn Store.waiting(self) -> Span {
