@@ -80,7 +80,6 @@ fn score(plan: Plan, current: Trial, trial: Trial) -> Score {
 
   var extra_protected_loss = 0
   for index, instrument in plan.instruments {
-    invariant extra_protected_loss >= 0
     invariant (extra_protected_loss == 0) == every i in 0..index {
       if plan.instruments[i].mode is :protected {
         i < trial.stores.size

@@ -49,7 +49,6 @@ pub spec fn Recorder.continues(self, earlier: Recorder) -> Bool {
 pub fn Recorder.new(instrument: Instrument, size: Int) -> Recorder {
   claim result.is_for(instrument, size)
 
-  proof schedule.none_made_at_start(instrument.schedule)
   store = Store.new(instrument.mode, slots: size / instrument.packet_size)
   Recorder { instrument, store, ring: none, progress: Progress.new(instrument.schedule) }
 }

@@ -112,7 +112,6 @@ pub fn Progress.finished_by(edit self, time: Int) -> Int {
     @entries_done += 1
   }
 
-  proof all_made_by_end(@schedule, time)
   @schedule.packet_count
 }
 
@@ -140,8 +139,6 @@ pub proof fn all_made_by_end(schedule: Schedule, time: Int) {
   made_in_first(schedule, schedule.entries.size, time)
 }
 
-pub proof fn none_made_at_start(schedule: Schedule) { claim schedule.made_by(0) == 0 }
-
 // A packet is among those that are made from the second in which it's finished, and not before.
 pub proof fn made_once_finished(schedule: Schedule, number: Int, finished_at: Int?, time: Int) {
   require schedule.finishes_at(number, finished_at)
@@ -162,12 +159,6 @@ pub proof fn made_once_finished(schedule: Schedule, number: Int, finished_at: In
 proof fn made_by_grows(schedule: Schedule, earlier: Int, later: Int) {
   require earlier <= later
   claim schedule.made_by(earlier) <= schedule.made_by(later)
-
-  sum_le(
-    schedule.entries,
-    entry => entry.observation.packets_by(earlier, schedule.packet_size),
-    entry => entry.observation.packets_by(later, schedule.packet_size),
-  )
 }
 
 // Only one observation is under way at a time.

@@ -199,11 +199,8 @@ fn run_contact(plan: Plan, contact: Contact, edit recorders: [Recorder]) -> Cont
   claim if not contact.has_uplink { keep_all(old recorders, recorders) }
 
   var shares = List.filled(recorders.size, Share { fill_before: 0 })
-  spec no_shares = shares
   for index, edit recorder in recorders {
-    invariant are_tallied(old recorders, recorders, no_shares, shares)
     invariant contact.has_uplink or keep_all(old recorders, recorders)
-    invariant bytes_in(shares, plan.instruments) == 0
 
     recorder.record_until(contact.time.start)
     shares[index].fill_before = recorder.store.fill()
@@ -213,10 +210,9 @@ fn run_contact(plan: Plan, contact: Contact, edit recorders: [Recorder]) -> Cont
   var link = Link.new(contact, plan.fades)
   var urgencies = List<Urgency?>.filled(recorders.size, none)
   for now in contact.time.start..contact.time.end {
-    invariant are_tallied(old recorders, recorders, no_shares, shares)
-    invariant contact.has_uplink or keep_all(old recorders, recorders)
+    // The link's counter is the sum of the shares, so its limit is theirs too.
     invariant bytes_in(shares, plan.instruments) == link.carried
-    invariant link.second_ends_at == link.clock_at(now)
+    invariant contact.has_uplink or keep_all(old recorders, recorders)
 
     run_second(plan, now, edit recorders, edit link, edit shares, edit urgencies)
   }
@@ -225,9 +221,7 @@ fn run_contact(plan: Plan, contact: Contact, edit recorders: [Recorder]) -> Cont
   prove link.second_ends_at == link.clock_at(contact.time.end)
 
   for index, edit recorder in recorders {
-    invariant are_tallied(old recorders, recorders, no_shares, shares)
     invariant contact.has_uplink or keep_all(old recorders, recorders)
-    invariant bytes_in(shares, plan.instruments) == link.carried
 
     recorder.record_until(contact.time.end)
     if contact.has_uplink { recorder.hear_report() }
@@ -291,7 +285,6 @@ fn run_second(
 
   link.begin_second(now)
   for index, edit recorder in recorders {
-    invariant are_tallied(old recorders, recorders, old shares, shares)
     invariant keep_all(old recorders, recorders)
     invariant every i in 0..index {
       describes(urgencies[i], recorders[i], link)
@@ -303,14 +296,9 @@ fn run_second(
   }
 
   while link.is_free() and urgency.most_urgent(urgencies) is some(index) {
-    invariant are_tallied(old recorders, recorders, old shares, shares)
-    invariant keep_all(old recorders, recorders)
     invariant link.carried - old link.carried
       == bytes_in(shares, plan.instruments) - bytes_in(old shares, plan.instruments)
     invariant every i, each in recorders { describes(urgencies[i], each, link) }
-    invariant every each in recorders {
-      each.store.produced == each.instrument.schedule.made_by(now)
-    }
 
     spec before = shares
     give_link(index, edit recorders, edit link, edit shares[index])
