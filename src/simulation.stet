@@ -256,7 +256,7 @@ spec fn describes(urgency: Urgency?, recorder: Recorder, link: Link) -> Bool {
 
 // Divides the link's next second among the stores. The urgencies are only a place to work, which
 // saves allocating one in each second.
-fn run_second(
+inline fn run_second(
   plan: Plan,
   now: Int,
   edit recorders: [Recorder],
