@@ -1,0 +1,86 @@
+// Reads the printed report back. The model checks the outcome, and these check that it's what the
+// operator is shown.
+import ./plan_file
+import ./worlds { World }
+
+// The rows below a section's title and headings, with one space between their cells.
+fn rows_of(text: Str, title: Str) -> List<Text> {
+  found = text.split_text("\n\n").first_where(each => each.starts_with(title)) else return []
+  found.lines()[2..].map(line => line.words().list().join(" "))
+}
+
+fn size_or_dash(bytes: Int) -> Text {
+  if bytes == 0 { "-" } else { rough_size(bytes) }
+}
+
+fn expected_contacts(world: World, outcome: Outcome) -> List<Text> {
+  var rows = List<Text>()
+  for at, contact in world.contacts {
+    done = outcome.contacts[at]
+    capacity = (contact.end - contact.start) * contact.rate / 8
+    station = if contact.has_uplink { "ground" } else { "ground (no uplink)" }
+    heading =
+      "{clock(contact.start)} {station} {rough_size(done.carried)} of {rough_size(capacity)} "
+    for index, device in world.devices {
+      share = done.shares[index]
+      slots = device.size / device.packet_size
+      sizes = [share.new, share.repeats, share.missed].map(
+        count => size_or_dash(count * device.packet_size)
+      )
+      fills = "{share.fill_before * 100 / slots}% {share.fill_after * 100 / slots}%"
+      rows.push("{if index == 0 { heading } else { "" }}s{index} {sizes.join(" ")} {fills}")
+    }
+  }
+
+  rows
+}
+
+// The ranges that are printed for one store and one cause.
+fn printed_ranges(text: Str, index: Int, cause: Str, packet_size: Int) -> List<Span> {
+  rows_of(text, "Lost: ").filter_map(row => {
+    cells = (try row.strip_prefix("s{index} {cause} ")).words().list()
+    (first, last) = cells[0].cut('-')
+    range = Span { start: try first.to_int(), end: try (try last).to_int() + 1 }
+    if cells[1] == rough_size(range.size() * packet_size) { range } else { none }
+  })
+}
+
+test "the report shows every contact, count and lost range of the outcome" {
+  var stores_with_several_ranges = 0
+  for seed in 0..300 {
+    world = worlds.random_world(u64(seed))
+    plan = plan_file.parse(world.plan_text())
+    outcome = simulation.run(plan, plan.sizes, :pointers)
+    text = outcome_text(plan, outcome)
+    expect rows_of(text, "Contacts") == expected_contacts(world, outcome)
+
+    var range_count = 0
+    for index, device in world.devices {
+      store = outcome.stores[index].store
+      (overwritten, refused) = (store.overwritten, store.refused)
+      counts = [store.produced, store.confirmed, store.stored(), overwritten.total, refused.total]
+      printed = counts.map(count => count.with_commas()).join(" ")
+      expect rows_of(text, "Stores")[index].ends_with("% {printed}")
+      expect printed_ranges(text, index, "overwritten", device.packet_size) == overwritten.runs
+      expect printed_ranges(text, index, "refused", device.packet_size) == refused.runs
+      range_count += overwritten.runs.size + refused.runs.size
+      if overwritten.runs.size + refused.runs.size > 1 { stores_with_several_ranges += 1 }
+    }
+
+    expect rows_of(text, "Lost: ").size == range_count
+  }
+
+  expect stores_with_several_ranges >= 50
+}
+
+test "what the contacts can carry counts toward whether a division could be enough" {
+  seconds = each(2, 3)
+  plan = plan_file.parse("""
+    store a size 2kB packet 1kB overwrite
+    observe a at 0s for 5s rate 8kbps
+    contact Kiruna at 1s for {seconds}s rate 8kbps
+    """)
+  current = Trial.of(plan, plan.sizes, simulation.run(plan, plan.sizes, :pointers))
+  expect advice_text(plan, current, none).contains("produce 1kB more") == (seconds == 2)
+  expect advice_text(plan, current, none).contains("No division can") == (seconds == 2)
+}
