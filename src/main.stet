@@ -5,7 +5,7 @@ import system
 import ./advice { Trial }
 import ./plan_file
 import ./report
-import ./simulation
+import ./simulation { Detail }
 import ./units
 
 // Simulates a satellite's data stores and ground contacts, and reports what would be lost. It exits
@@ -38,12 +38,13 @@ fn main() -> u8 {
     return refuse("line {line}: {mistake.message}")
   }
 
-  if not options.quick and not computer_has_room_for(plan.ring_bytes()) {
+  detail: Detail = if options.quick { :pointers } else { :packets }
+  if detail is :packets and not computer_has_room_for(plan.ring_bytes()) {
     needed = units.rough_size(plan.ring_bytes())
     return refuse("this computer has no room for {needed} of stores, so use --quick")
   }
 
-  outcome = simulation.run(plan, plan.sizes, if options.quick { :pointers } else { :packets })
+  outcome = simulation.run(plan, plan.sizes, detail)
   Console.print(report.outcome_text(plan, outcome).trim_end())
   if not options.no_advice {
     _ = Stdout.flush()  // The search can take a while.
