@@ -70,8 +70,21 @@ pub fn Store.percent_of(self, fill: Int) -> Int {
   Int(i128(fill) * 100 / @slots)
 }
 
+// Whether the packet at this position is new, or the ground has asked for it again.
+pub spec fn Store.is_waiting(self, position: Int) -> Bool {
+  @requested.has(position) or @sent <= position < @recorded
+}
+
 // The positions that go down next. Requested repeats are older than new data, so they go first.
 pub fn Store.waiting(self) -> Span {
+  claim every position: Int {
+    if result.has(position) { @is_waiting(position) }
+  }
+
+  claim every position: Int {
+    if @is_waiting(position) { result.start < result.end and result.start <= position }
+  }
+
   if @requested.runs.first() is some(run) { run } else { Span { start: @sent, end: @recorded } }
 }
 
@@ -185,6 +198,9 @@ pub fn Store.hear_report(edit self) {
   claim every position: Int {
     @holds_unconfirmed(position) == (old self).holds_unconfirmed(position)
   }
+
+  // Every packet that the ground lacks will be sent.
+  claim every position: Int { @is_waiting(position) == @holds_unconfirmed(position) }
 
   // It releases all that it can.
   claim @released == @recorded or @holds_unconfirmed(@released)
