@@ -23,8 +23,10 @@
 - Within a second, finished packets are recorded first, then the ground reports, and then packets are sent.
 - A packet may run on into a contact's next second, but it isn't started unless it would end within the contact.
 - Stores that would overflow in the same second, or never before the plan ends, go in order of the share of their slots that's backlog, and then in the plan's order.
+- A packet is waiting if it's new or the ground has asked for a repeat. One that was missed isn't waiting until the next report.
 - A fade doesn't affect the uplink, and one outside any contact does nothing.
 - The plan ends with its last observation or contact. Packets that are still stored then don't count as lost.
 - Percentages and sizes in the report are rounded down, apart from the stores' sizes, which are exact.
 - A plan has at most 2,047 stores, which is what a packet's header can tell apart. Each of its numbers, its total memory and its total bits are at most 10^18, so that no count overflows.
 - With its repeats counted, a plan has at most 10 million observations, contacts and fades. Its contacts times its stores are at most 2 million, and its seconds of contact times its stores at most 10^11. The line that goes past a limit is a mistake in the plan.
+- Without `--quick`, a plan is refused if its stores would take more than about five sixths of the computer's memory. Slots that the schedule would never reach don't count.

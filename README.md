@@ -78,14 +78,21 @@ Each store has three pointers: how far it has **recorded**, how far it has **sen
 Each second of a contact goes first to the store that would overflow soonest, by its instrument's schedule. That time counts only the store's backlog, from its oldest waiting packet on. Earlier packets that were sent but not released count as free room, even at a station with no uplink, so a protected store may refuse packets before then. A store sends its repeats before its new data, and recording carries on meanwhile.
 
 ## What's proved, and what's tested
-Proved, for a store's pointers under any order of recording, sending and reports:
-- A protected store never releases or overwrites a packet that the ground lacks, and refuses only the packets that it has no slot for.
-- The packets produced equal those confirmed, still stored, overwritten and refused. The overwritten and refused ranges name exactly the packets that were.
+The proofs begin with a plan that has been read, and end with the numbers that the report is made from. They cover runs that finish, and don't rule out a panic. The numbers below are those of the rules in NOTES.md.
 
-Also proved:
-- The link never carries more bytes in a contact than its capacity.
-- Of the stores that can send, the one that's chosen overflows no later than any other. Working out those times is only tested.
+1. **Protection.** Under any order of recording, sending and reports, a protected store never releases or overwrites a packet that the ground lacks, and refuses only the packets that it has no slot for. It releases nothing in a contact with no uplink. In a run, each store has the plan's mode and size.
+2. **Capacity.** What a contact carried is the bytes of the packets that the stores sent in it, including repeats and missed ones, and is at most the capacity that's printed beside it. No store sends a packet outside a contact.
+3. **The account.** At the end of a run, each store has been offered every packet that its instrument's observations make, and that many are confirmed, still stored, overwritten or refused. The overwritten and refused ranges name exactly the packets that were.
+4. **Confirmation.** A store confirms just the packets that it sent and that weren't missed. Without `--quick`, each of them goes through the ground's check first. Which packets a fade damages is only tested.
+5. **The link.** In every second of a contact, the link goes to a store that overflows no later than any other that can send. The overflow time is the first second at which the schedule would make the backlog larger than the store. The link is left idle only if no store has a new or requested packet that was ready at the start of that second, and would end within the contact. The order of stores that tie is only tested.
+6. **Advice.** A suggested division adds up to the same memory, and its figures come from simulating it. Against the figures for the plan's own sizes, it loses less, or as little with a lower highest peak, and no protected store loses more. That a suggestion is found at all is only tested, and the search is local, so it can miss the best division.
 
-Checked on every run: each packet that's counted as confirmed passes the ground's CRC and is the one recorded at its position (except with `--quick`), and a suggested division adds up to the same memory.
+Checked at run time, except with `--quick`: each packet that's confirmed passes the ground's CRC, and has the source and position that the store's pointers say. If one doesn't, the run stops.
 
-Only tested: the simulation that joins those parts, which is compared with a packet-by-packet model on random plans; reading plans and printing reports; and that a suggestion does what it says, and never makes a protected store lose more. The search is local, so it can miss the best division.
+Only tested:
+- The rest of the simulation, which is compared with a packet-by-packet model on random plans: fades, ties, when the ground reports, how long a store keeps the link, the split between new data and repeats, and the fill levels and peaks.
+- That `--quick` gives the same outcome as real packets. The advice relies on this, since its trials move only the pointers.
+- Reading a plan, and refusing one that's too large. test/limits.sh runs the most observations and contacts that a plan can have.
+- Printing, and the exit code. On random plans, the report's contacts, counts and lost ranges are read back and compared with the outcome.
+
+Nothing limits the number of lost ranges. Each takes about 400 bytes to print, and an overloaded store can add one in every second of contact, so a plan with tens of millions of them can still run out of memory, with exit code 102.
