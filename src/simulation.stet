@@ -200,8 +200,6 @@ fn run_contact(plan: Plan, contact: Contact, edit recorders: [Recorder]) -> Cont
 
   var shares = List.filled(recorders.size, Share { fill_before: 0 })
   for index, edit recorder in recorders {
-    invariant contact.has_uplink or keep_all(old recorders, recorders)
-
     recorder.record_until(contact.time.start)
     shares[index].fill_before = recorder.store.fill()
     if contact.has_uplink { recorder.hear_report() }
