@@ -36,3 +36,10 @@ expect_text err 'no such file or folder'
 
 expect_exit 0 "$PROGRAM" --help
 expect_text out usage
+
+# A report that can't be written mustn't pass for a whole one, whatever the plan loses.
+to_full_disk() { "$@" > /dev/full; }
+for file in plan roomy; do
+  expect_exit 3 to_full_disk "$PROGRAM" "$file"
+  expect_text err "recorder: couldn't write the report"
+done
