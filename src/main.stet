@@ -31,6 +31,11 @@ fn computer_has_room_for(bytes: Int) -> Bool {
 }
 
 fn main() -> u8 {
+  // The exit code only gives a verdict on the plan if all that was printed has been written.
+  claim if (result == nothing_lost or result == data_lost) and report.outcome_text called {
+    after Console.print(_) returned _ { Stdout.flush returned :done }
+  }
+
   options = cli.read<Options>("recorder") catch e { return cli.report(e) }
   text = io.reader_or_stdin(options.plan.path()).read_all() catch e { return refuse("{e}") }
   plan = plan_file.parse(text) catch mistake {
