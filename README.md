@@ -5,7 +5,7 @@
     stet build -o tmp/recorder
     tmp/recorder examples/morning.plan
 
-It exits with 0 if nothing is lost, 1 if something is, and 2 for a mistake in the plan or a plan that's too large (NOTES.md has the limits). `-` reads the plan from standard input.
+It exits with 0 if nothing is lost, 1 if something is, 2 for a mistake in the plan or a plan that's too large (NOTES.md has the limits), and 3 if the report couldn't be written. `-` reads the plan from standard input.
 
 - `--quick` moves only the pointers, and prints the same report. Use it for a long plan, or for stores that are larger than your computer's memory, which a normal run has to refuse.
 - `--no-advice` skips the search for a better division.

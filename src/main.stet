@@ -21,9 +21,16 @@ Options is cli.Cli { plan as "PLAN" }
 const nothing_lost: u8 = 0
 const data_lost: u8 = 1
 const bad_input: u8 = 2
+const report_lost: u8 = 3
 
 fn refuse(message: Str) -> u8 {
   io.report(bad_input, "recorder: {system.unquoted_line(message)}")
+}
+
+// Writes the text out now, and fails if any of it is lost.
+fn print(text: Str) {
+  Console.print(text.trim_end())
+  if Stdout.flush() is :failed(reason) { fail reason }
 }
 
 fn computer_has_room_for(bytes: Int) -> Bool {
@@ -50,11 +57,14 @@ fn main() -> u8 {
   }
 
   outcome = simulation.run(plan, plan.sizes, detail)
-  Console.print(report.outcome_text(plan, outcome).trim_end())
-  if not options.no_advice {
-    _ = Stdout.flush()  // The search can take a while.
-    current = Trial.of(plan, plan.sizes, outcome)
-    Console.print("\n{report.advice_text(plan, current, advice.suggest(plan, current)).trim_end()}")
+  {
+    print(report.outcome_text(plan, outcome))  // This doesn't wait for the search.
+    if not options.no_advice {
+      current = Trial.of(plan, plan.sizes, outcome)
+      print("\n{report.advice_text(plan, current, advice.suggest(plan, current))}")
+    }
+  } catch reason {
+    return io.report(report_lost, "recorder: couldn't write the report: {reason}")
   }
 
   if outcome.lost_bytes() == 0 { nothing_lost } else { data_lost }
