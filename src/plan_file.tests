@@ -26,6 +26,11 @@ test "a file from Windows reads the same" {
   expect parse("\u{feff}" + sample.replace("\n", "\r\n")).sizes == [1_000_000, 2048]
 }
 
+test "a comment doesn't hide the lines after a lone CR" {
+  text = "store a size 2kB packet 1kB protected # radar\robserve a at 0s for 9s rate 8kbps\r"
+  expect parse(text) fails Mistake { line: 1, message: "a line has to end with LF or CR LF" }
+}
+
 // The message for these lines, which follow a good first line.
 fn complaint(lines: Str) -> Text {
   _ = parse("store a size 1kB packet 100B protected\n{lines}") catch e {
