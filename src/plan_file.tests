@@ -31,6 +31,27 @@ test "a comment doesn't hide the lines after a lone CR" {
   expect parse(text) fails Mistake { line: 1, message: "a line has to end with LF or CR LF" }
 }
 
+const line_ends: List<Text> = ["\n", "\r\n", "\r\r\n", "\n\r"]
+const odd_line_ends: List<Text> = ["\r", "\u{b}", "\u{c}", "\u{85}", "\u{2028}", "\u{2029}"]
+
+test "whatever ends a line, the plan is read whole or refused" {
+  lines = sample.lines()
+  at = each(1..lines.size)
+  comment = each("", " # A note.", "#")
+  end = each(line_ends + odd_line_ends)
+  text = lines[..at].join("\n") + comment + end + lines[at..].join("\n")
+  plan = parse(text) catch _ {
+    expect odd_line_ends.has(end)
+    return
+  }
+
+  expect plan == parse(sample)
+}
+
+test "a comment needn't be UTF-8" {
+  expect parse(concat([sample, " # Troms", [0xf8, '\t', 0x85]])) == parse(sample)
+}
+
 // The message for these lines, which follow a good first line.
 fn complaint(lines: Str) -> Text {
   _ = parse("store a size 1kB packet 100B protected\n{lines}") catch e {
