@@ -17,6 +17,7 @@
 6. A suggested division uses exactly the same memory, really does better, and never makes a protected store lose more.
 
 ## Other rules
+- A plan's lines end with LF or CR LF. Any other line break inside a line, even in its comment, is a mistake in the plan.
 - Rates and packet sizes include a packet's 18 bytes of headers and checksum. What's left at the end of an observation is padded to a whole packet.
 - A store holds whole packets, and any bytes left over are unused.
 - Each instrument's packets are numbered from 0, including those that were refused. A lost range includes both of its ends.

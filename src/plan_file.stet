@@ -188,7 +188,14 @@ fn Draft.add_fades(edit self, words: [Str]) {
   @fades.append(times)
 }
 
+// An editor may show each of these as a line's end, so a comment mustn't run on past one.
+const other_line_breaks: List<Text> = ["\r", "\u{b}", "\u{c}", "\u{85}", "\u{2028}", "\u{2029}"]
+
 fn Draft.add_line(edit self, line: Int, bytes: [u8]) {
+  if other_line_breaks.any(each => bytes.trim().contains(each)) {
+    fail problem("a line has to end with LF or CR LF")
+  }
+
   text = bytes.cut('#').0.utf8() else fail problem("this isn't UTF-8 text")
   words = text.words().list()
   if words.any(word => word.char_list().any(char => char.is_unsafe_to_print())) {
