@@ -87,6 +87,11 @@ test "mistakes in a store" {
   expect complaint("observe b at 0s for 1s rate 1bps") == "2: no store named `b` comes before this"
 }
 
+test "`no-uplink` isn't taken for a station's name" {
+  expect complaint("contact no-uplink at 30s for 10s rate 8kbps")
+    == "2: the station's name is missing"
+}
+
 test "mistakes in times and rates" {
   expect complaint("fade at 0s for 0s") == "2: `for` can't be zero"
   expect complaint("fade at 0s for 1s every 1s") == "2: `times` is missing"
