@@ -92,6 +92,23 @@ test "`no-uplink` isn't taken for a station's name" {
     == "2: the station's name is missing"
 }
 
+test "a line that lacks a word is refused, whichever field comes first" {
+  lines: List<(Text, List<Text>)> = [
+    ("store b", ["size 1MB", "packet 1kB", each("protected", "overwrite")]),
+    ("observe a", ["at 0s", "for 1s", "rate 1bps", "every 2s", "times 2"]),
+    ("contact x", ["at 0s", "for 1s", "rate 1bps", "every 2s", "times 2", "no-uplink"]),
+    ("fade", ["at 0s", "for 1s", "every 2s", "times 2"]),
+  ]
+  (command, fields) = lines[each(0..lines.size)]
+  first = each(0..fields.size)
+  line = "{command} {fields[first..].join(" ")} {fields[..first].join(" ")}"
+  expect complaint(line) == "accepted"
+
+  var words = line.words().list()
+  left_out = words.remove(each(0..words.size))
+  expect (complaint(words.join(" ")) == "accepted") == (left_out == "no-uplink")
+}
+
 test "mistakes in times and rates" {
   expect complaint("fade at 0s for 0s") == "2: `for` can't be zero"
   expect complaint("fade at 0s for 1s every 1s") == "2: `times` is missing"
