@@ -18,6 +18,7 @@
 
 ## Other rules
 - A plan's lines end with LF or CR LF. Any other line break inside a line, even in its comment, is a mistake in the plan.
+- A station can't be named `no-uplink`.
 - Rates and packet sizes include a packet's 18 bytes of headers and checksum. What's left at the end of an observation is padded to a whole packet.
 - A store holds whole packets, and any bytes left over are unused.
 - Each instrument's packets are numbered from 0, including those that were refused. A lost range includes both of its ends.

@@ -171,6 +171,7 @@ fn Draft.add_observations(edit self, line: Int, name: Str, words: [Str]) {
 }
 
 fn Draft.add_contacts(edit self, line: Int, station: Str, words: [Str]) {
+  if station == "no-uplink" { fail problem("the station's name is missing") }
   fields = Fields.parse(words, ["at", "for", "rate", "every", "times"], flags: ["no-uplink"])
   (times, rate) = (@count_windows(fields), fields.rate())
   @count_bits(times, rate)
