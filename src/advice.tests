@@ -39,6 +39,19 @@ test "memory goes where it's used again and again, unless a protected store woul
   expect suggestion.map(trial => trial.lost()) == if mode == "overwrite" { 30_000 } else { none }
 }
 
+// The camera needs all that it has. The health store needs 20MB, and the gps has 40MB to spare.
+test "it divides memory between small stores, even beside a huge one" {
+  suggestion = suggestion_for("""
+    store camera size 256GB packet 4kB overwrite
+    store health size 10MB packet 250B protected
+    store gps size 60MB packet 250B protected
+    observe camera at 0s for 2560s rate 800Mbps
+    observe health at 0s for 10000s rate 16kbps
+    observe gps at 0s for 10000s rate 16kbps
+    """)
+  expect suggestion.map(trial => trial.lost()) == 0
+}
+
 test "there's nothing to suggest for one store, or for stores with no data" {
   expect suggestion_for("store a size 1kB packet 1kB protected") is none
   expect suggestion_for(
