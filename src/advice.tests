@@ -1,5 +1,6 @@
+import random
 import ./plan_file
-import ./worlds
+import ./worlds { Device, Window, World }
 
 fn suggestion_for(text: Str) -> Trial? {
   plan = plan_file.parse(text)
@@ -50,6 +51,33 @@ test "it divides memory between small stores, even beside a huge one" {
     observe gps at 0s for 10000s rate 16kbps
     """)
   expect suggestion.map(trial => trial.lost()) == 0
+}
+
+// Each store starts with room for what it makes in an orbit, from a packet to a billion, and at
+// most one packet more. Then some of one store's room is given to another.
+test "it finds a division that's known to lose nothing, whatever the stores' sizes" (seed: u64) {
+  var rng = random.new(seed), devices = List<Device>()
+  orbits = 1 + rng.below(3)
+  for _ in 0..2 + rng.below(4) {
+    packet_size = 18 + rng.below(4000)
+    packets = 2 + rng.below(10.pow(rng.below(10)))
+    devices.push(Device {
+      size: (packets + rng.below(2)) * packet_size,
+      packet_size,
+      is_protected: rng.below(2) == 0,
+      windows: List.filled_by(orbits, i => {
+        Window { start: i * 9, end: i * 9 + 1, rate: packets * packet_size * 8 }
+      }),
+    })
+  }
+
+  misplaced = 1 + rng.below(devices[0].size - devices[0].packet_size)
+  devices[0].size -= misplaced
+  devices[1].size += misplaced
+  contacts = List.filled_by(orbits, i => Window { start: i * 9 + 4, end: i * 9 + 5, rate: 1 << 50 })
+  plan = plan_file.parse(World { devices, contacts, fades: [] }.plan_text())
+  current = Trial.run(plan, plan.sizes)
+  expect (suggest(plan, current) else current).lost() == 0
 }
 
 test "there's nothing to suggest for one store, or for stores with no data" {
