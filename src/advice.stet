@@ -97,11 +97,21 @@ fn score(plan: Plan, current: Trial, trial: Trial) -> Score {
   Score { extra_protected_loss, lost: trial.lost(), peak_percent: trial.peak_percent(), crowding }
 }
 
-// Memory moves in multiples of this power of ten, so that the suggested sizes are round.
-fn grain_of(memory: Int) -> Int {
+// A power of ten that's at most a thousandth of these bytes. Memory moves in multiples of a grain,
+// so that the suggested sizes are round.
+fn grain_of(bytes: Int) -> Int {
   var grain = 1
-  while grain * 10 <= memory / 1000 { grain *= 10 }
+  while grain * 10 <= bytes / 1000 { grain *= 10 }
   grain
+}
+
+// Whether some store loses data, and its size or its loss is too small for this grain.
+fn Trial.needs_finer_than(self, grain: Int) -> Bool {
+  for index, store in @stores {
+    if store.lost > 0 and grain_of(min(@sizes[index], store.lost)) < grain { return true }
+  }
+
+  false
 }
 
 // Gives each store room for one packet, and shares the rest in proportion to the trial's peaks.
@@ -121,6 +131,19 @@ fn in_proportion_to_peaks(plan: Plan, trial: Trial) -> List<Int>? {
   left_over = plan.memory() - sizes.sum()
   sizes[try sizes.find_max_by(size => size)] += left_over
   sizes
+}
+
+// Gives each store just what it held at the trial's peak, and the rest to the largest.
+fn fitted_to_peaks(plan: Plan, trial: Trial) -> List<Int>? {
+  claim if result is some(division) { division.sum() == plan.sizes.sum() }
+
+  sizes = List.filled_by(
+    trial.stores.size,
+    index => max(trial.stores[index].peak_size, plan.instruments[index].packet_size),
+  )
+  spare = plan.memory() - sizes.sum()
+  if spare < 0 { return none }
+  resized(sizes, try sizes.find_max_by(size => size), spare)
 }
 
 fn resized(sizes: [Int], index: Int, change: Int) -> List<Int> {
@@ -151,10 +174,9 @@ fn Search.consider(edit self, trial: Trial) -> Bool {
   is_better
 }
 
-// Finds what each store needs when it has the whole memory to itself, and scales that to fit. The
-// peaks move with the sizes, so this goes round a few times.
-fn Search.try_proportions(edit self) {
-  var trial = Trial.run(@plan, List.filled(@plan.sizes.size, @plan.memory()))
+// Scales the trial's peaks to fit. The peaks move with the sizes, so this goes round a few times.
+fn Search.try_proportions(edit self, first: Trial) {
+  var trial = first
   for _ in 0..proportional_rounds {
     trial = Trial.run(@plan, in_proportion_to_peaks(@plan, trial) else return)
     _ = @consider(trial)
@@ -178,24 +200,24 @@ fn Search.shortlist(self, change: Int) -> List<Int> {
 
 // Moves at least this many bytes, and enough to complete the receiver's last slot, since part of
 // one holds nothing. Returns none if the donor would have no room for a packet.
-fn Search.after_move(self, donor: Int, receiver: Int, bytes: Int) -> List<Int>? {
+fn Search.after_move(self, donor: Int, receiver: Int, bytes: Int, grain: Int) -> List<Int>? {
   claim if result is some(sizes) { sizes.sum() == @plan.sizes.sum() }
 
   size = @best.sizes[receiver]
   in_whole_slots = (size + bytes).round_up(@plan.instruments[receiver].packet_size)
-  moved = (in_whole_slots - size).round_up(grain_of(@plan.memory()))
+  moved = (in_whole_slots - size).round_up(grain)
   if @best.sizes[donor] - moved < @plan.instruments[donor].packet_size { return none }
   resized(resized(@best.sizes, donor, -moved), receiver, moved)
 }
 
 // Tries moving about this many bytes from one store to another, and returns whether that helped.
-fn Search.try_moves(edit self, bytes: Int) -> Bool {
+fn Search.try_moves(edit self, bytes: Int, grain: Int) -> Bool {
   donors = @shortlist(-bytes)
   if donors.is_empty() { return false }
   var divisions = List<List<Int>>()
   for receiver in @shortlist(bytes) {
     for donor in donors {
-      if donor != receiver and @after_move(donor, receiver, bytes) is some(sizes) {
+      if donor != receiver and @after_move(donor, receiver, bytes, grain) is some(sizes) {
         divisions.push(sizes)
       }
     }
@@ -210,6 +232,19 @@ fn Search.try_moves(edit self, bytes: Int) -> Bool {
   helped
 }
 
+// Tries smaller and smaller moves, from about `most` bytes down to one grain.
+fn Search.try_halving_moves(edit self, most: Int, grain: Int) {
+  var bytes = grain
+  while bytes * 2 <= most { bytes *= 2 }
+  while bytes >= grain {
+    for _ in 0..max_moves_of_a_size {
+      if not @try_moves(bytes, grain) { break }
+    }
+
+    bytes /= 2
+  }
+}
+
 // Returns a division that loses less than the current one, or as little with a lower peak in its
 // fullest store. The search is local, so it can miss the best one.
 pub fn suggest(plan: Plan, current: Trial) -> Trial? {
@@ -220,17 +255,21 @@ pub fn suggest(plan: Plan, current: Trial) -> Trial? {
 
   if plan.sizes.size == 1 { return none }
   var search = Search { plan, current, best: current }
-  search.try_proportions()
 
-  grain = grain_of(plan.memory())
-  var bytes = grain
-  while bytes * 2 <= plan.memory() / 2 { bytes *= 2 }
-  while bytes >= grain {
-    for _ in 0..max_moves_of_a_size {
-      if not search.try_moves(bytes) { break }
-    }
+  // What each store needs when it has the whole memory to itself.
+  roomy = Trial.run(plan, List.filled(plan.sizes.size, plan.memory()))
+  search.try_proportions(roomy)
 
-    bytes /= 2
+  var grain = grain_of(plan.memory())
+  search.try_halving_moves(plan.memory() / 2, grain)
+  while search.best.needs_finer_than(grain) {
+    search.try_halving_moves(grain - 1, grain / 10)
+    grain /= 10
+  }
+
+  // A very tight fit may need a little from many stores at once, which no one move takes.
+  if search.best.lost() > 0 and fitted_to_peaks(plan, roomy) is some(sizes) {
+    _ = search.consider(Trial.run(plan, sizes))
   }
 
   best = search.best

@@ -53,6 +53,18 @@ test "it divides memory between small stores, even beside a huge one" {
   expect suggestion.map(trial => trial.lost()) == 0
 }
 
+test "it makes up a store's last slot from the odd bytes of several others" {
+  suggestion = suggestion_for("""
+    store a size 1000B packet 1kB protected
+    store b size 1400B packet 1kB protected
+    store c size 1300B packet 1kB protected
+    store d size 1303B packet 1003B protected
+    store e size 1000B packet 1kB protected
+    observe a at 0s for 2s rate 8kbps
+    """)
+  expect suggestion?.sizes == [2000, 1000, 1000, 1003, 1000]
+}
+
 // Each store starts with room for what it makes in an orbit, from a packet to a billion, and at
 // most one packet more. Then some of one store's room is given to another.
 test "it finds a division that's known to lose nothing, whatever the stores' sizes" (seed: u64) {
