@@ -21,3 +21,26 @@ fade at 0s for 1s every 10s times 20000
 contact slow at 300000s for 1s rate 8kbps every 10s times 20000
 PLAN
 grep -q ' 200,000  *200,000  *0  *0  *0$' out
+
+# A store misses 500,000 separate packets, and then they leave it in each way that they can: kept,
+# overwritten, repeated in one contact, or repeated one at a time and perhaps missed again.
+again='at 3000000s for 1s every 2s times 500000'
+for mode in protected overwrite; do
+  for uplink in '' no-uplink; do
+    for later in \
+      '' \
+      'observe a at 3000000s for 2000000s rate 8kbps' \
+      'contact fast at 3000000s for 1d rate 1Mbps' \
+      "contact slow rate 8kbps $again" \
+      "contact slow rate 8kbps $again\nfade $again" \
+      "contact slow rate 8kbps $again\nobserve a rate 32kbps $again"
+    do
+      printf '%b\n' \
+        "store a size 2GB packet 1kB $mode" \
+        'observe a at 0s for 2000000s rate 8kbps' \
+        "contact relay at 0s for 2000001s rate 16kbps $uplink" \
+        'fade at 1s for 1s every 4s times 500000' \
+        "$later" | expect_quick "$mode $uplink $later"
+    done
+  done
+done
