@@ -136,7 +136,7 @@ fn model_of(world: World) -> Model {
 }
 
 fn numbers_in(spans: Spans) -> List<Int> {
-  spans.runs.flat_map(run => List.filled_by(run.end - run.start, i => run.start + i))
+  spans.runs.into_list().flat_map(run => List.filled_by(run.end - run.start, i => run.start + i))
 }
 
 fn expect_agreement(world: World, detail: Detail) {

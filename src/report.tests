@@ -61,8 +61,9 @@ test "the report shows every contact, count and lost range of the outcome" {
       counts = [store.produced, store.confirmed, store.stored(), overwritten.total, refused.total]
       printed = counts.map(count => count.with_commas()).join(" ")
       expect rows_of(text, "Stores")[index].ends_with("% {printed}")
-      expect printed_ranges(text, index, "overwritten", device.packet_size) == overwritten.runs
-      expect printed_ranges(text, index, "refused", device.packet_size) == refused.runs
+      expect printed_ranges(text, index, "overwritten", device.packet_size)
+        == overwritten.runs.into_list()
+      expect printed_ranges(text, index, "refused", device.packet_size) == refused.runs.into_list()
       range_count += overwritten.runs.size + refused.runs.size
       if overwritten.runs.size + refused.runs.size > 1 { stores_with_several_ranges += 1 }
     }

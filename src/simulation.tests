@@ -42,7 +42,7 @@ test "a contact with no uplink frees nothing, until the start of one that has it
     contact Kiruna at 2m for 1s rate 1bps
     """)
   store = outcome.stores[0].store
-  expect store.refused.runs == [Span { start: 5, end: 10 }]
+  expect store.refused.runs == Deque.of([Span { start: 5, end: 10 }])
   expect (store.confirmed, store.stored()) == (5, 5)
 }
 
@@ -77,5 +77,5 @@ test "packets that were sent count as free room, even at a station with no uplin
     contact Troll at 1m for 6s rate 8kbps no-uplink
     """)
   expect outcome.contacts[0].shares.map(share => share.new) == [5, 1]
-  expect outcome.stores[0].store.refused.runs == [Span { start: 10, end: 20 }]
+  expect outcome.stores[0].store.refused.runs == Deque.of([Span { start: 10, end: 20 }])
 }

@@ -8,25 +8,29 @@ pub fn Span.size(self) -> Int { @end - @start }
 pub spec fn Span.has(self, number: Int) -> Bool { @start <= number < @end }
 
 // The runs are in order, and neither overlap nor touch.
-pub type Spans { pub readonly runs: List<Span>, pub readonly total: Int }
-  claim every run in @runs { run.start < run.end }
-  claim every i in 0..@runs.size {
-    every j in i + 1..@runs.size { @runs[i].end < @runs[j].start }
-  }
-  claim @total == @runs.sum(run => run.end - run.start)
+pub type Spans { pub readonly runs: Deque<Span>, pub readonly total: Int }
+  claim every run in @runs.items() { run.start < run.end }
+  claim are_apart(@runs.items())
+  claim @total == @runs.items().sum(run => run.end - run.start)
 
-pub fn Spans.new() -> Spans { Spans { runs: [], total: 0 } }
+spec fn are_apart(runs: [Span]) -> Bool {
+  every i in 0..runs.size {
+    every j in i + 1..runs.size { runs[i].end < runs[j].start }
+  }
+}
+
+pub fn Spans.new() -> Spans { Spans { runs: Deque(), total: 0 } }
 
 pub spec fn Spans.has(self, number: Int) -> Bool {
-  any run in @runs { run.has(number) }
+  any run in @runs.items() { run.has(number) }
 }
 
 pub spec fn Spans.is_at_least(self, low: Int) -> Bool {
-  every run in @runs { low <= run.start }
+  every run in @runs.items() { low <= run.start }
 }
 
 pub spec fn Spans.is_below(self, high: Int) -> Bool {
-  every run in @runs { run.end <= high }
+  every run in @runs.items() { run.end <= high }
 }
 
 // Adds numbers that are above all those in the set.
@@ -45,7 +49,54 @@ pub fn Spans.add(edit self, span: Span) {
   if edit @runs.last() is some(last) and last.end == span.start {
     last.end = span.end
   } else {
-    @runs.push(span)
+    @runs.push_back(span)
+  }
+}
+
+// Adds numbers that are below all those in the set.
+fn Spans.add_lower(edit self, span: Span) {
+  proved require span.start < span.end and @is_at_least(span.end)
+  claim @total == old @total + span.size()
+  claim every number: Int { @has(number) == ((old self).has(number) or span.has(number)) }
+  claim @is_at_least(span.start)
+  claim every high: Int {
+    if (old self).is_below(high) and span.end <= high { @is_below(high) }
+  }
+
+  @total += span.size()
+  if edit @runs.first() is some(first) and first.start == span.end {
+    first.start = span.start
+  } else {
+    @runs.push_front(span)
+  }
+}
+
+// Adds a set whose numbers are all below this one's, in a time that depends only on that set.
+pub fn Spans.add_all_lower(edit self, lower: Spans) {
+  proved require every run in lower.runs.items() { @is_at_least(run.end) }
+  claim @total == old @total + lower.total
+  claim every number: Int {
+    @has(number) == ((old self).has(number) or lower.has(number))
+  }
+
+  claim every low: Int {
+    if (old self).is_at_least(low) and lower.is_at_least(low) { @is_at_least(low) }
+  }
+
+  claim every high: Int {
+    if (old self).is_below(high) and lower.is_below(high) { @is_below(high) }
+  }
+
+  spec runs = lower.runs.items()
+  for at in reverse 0..lower.runs.size {
+    invariant @total == old @total + runs[at..].sum(run => run.end - run.start)
+    invariant every number: Int {
+      @has(number) == ((old self).has(number) or any i in at..runs.size { runs[i].has(number) })
+    }
+
+    invariant every i in 0..at { @is_at_least(runs[i].end) }
+
+    @add_lower(lower.runs[at])
   }
 }
 
@@ -64,12 +115,12 @@ pub fn Spans.remove_lowest(edit self, count: Int) {
   }
 
   @total -= count
-  if count == @runs[0].size() { _ = @runs.remove(0) } else { @runs[0].start += count }
+  if count == @runs[0].size() { @runs.pop_front() } else { @runs[0].start += count }
 }
 
 // Moves every number that's below the limit to a set whose numbers are all lower still.
 pub fn Spans.move_below(edit self, limit: Int, edit lower: Spans) {
-  proved require every run in @runs { lower.is_below(run.start) }
+  proved require every run in @runs.items() { lower.is_below(run.start) }
   claim @total + lower.total == old @total + old lower.total
   claim every number: Int { @has(number) == ((old self).has(number) and number >= limit) }
   claim every number: Int {
@@ -115,15 +166,12 @@ pub proof fn total_fits_between(spans: Spans, low: Int, high: Int) {
   require low <= high, spans.is_at_least(low), spans.is_below(high)
   claim spans.total <= high - low
 
-  runs_fit_between(spans.runs, low, high)
+  runs_fit_between(spans.runs.items(), low, high)
 }
 
 proof fn runs_fit_between(runs: [Span], low: Int, high: Int) {
   require low <= high, every run in runs { low <= run.start and run.end <= high }
-  require every i in 0..runs.size {
-    every j in i + 1..runs.size { runs[i].end < runs[j].start }
-  }
-
+  require are_apart(runs)
   claim runs.sum(run => run.end - run.start) <= high - low
 
   if runs.last() is some(last) { runs_fit_between(runs[..runs.size - 1], low, last.start) }

@@ -161,8 +161,10 @@ pub fn Store.record(edit self, count: Int) {
     :overwrite => {
       @recorded += count
       @released += excess
+      spec next = old @next_to_send()
       @missed.move_below(@released, edit @overwritten)
       @requested.move_below(@released, edit @overwritten)
+      prove @missed.is_below(next) and @requested.is_at_least(next) and next <= @sent
       if @sent < @released {
         @overwritten.add(Span { start: @sent, end: @released })
         @sent = @released
@@ -205,8 +207,8 @@ pub fn Store.hear_report(edit self) {
   // It releases all that it can.
   claim @released == @recorded or @holds_unconfirmed(@released)
 
-  @requested.move_below(@sent, edit @missed)
-  swap(edit @missed, edit @requested)
+  @requested.add_all_lower(@missed)
+  @missed = Spans.new()
   @released = if @requested.runs.first() is some(run) { run.start } else { @sent }
   proof spans.total_fits_between(@requested, @released, @sent)
 }

@@ -10,7 +10,7 @@ test "a protected store refuses packets until the ground's report frees their sl
   store.hear_report()
   store.record(2)
   expect store.pointers() == (4, 4, 6)
-  expect store.refused.runs == [Span { start: 4, end: 7 }]
+  expect store.refused.runs == Deque.of([Span { start: 4, end: 7 }])
 }
 
 test "a missed packet holds the release pointer back, and is repeated before new data" {
@@ -38,12 +38,12 @@ test "overwriting loses the missed and the unsent packets, but not those that ar
   store.send(2, arrived: true)
   store.record(4)
   expect store.pointers() == (4, 4, 9)
-  expect store.overwritten.runs == [Span { start: 0, end: 1 }, Span { start: 3, end: 4 }]
+  expect store.overwritten.runs == Deque.of([Span { start: 0, end: 1 }, Span { start: 3, end: 4 }])
   expect (store.confirmed, store.stored()) == (2, 5)
 }
 
 test "a burst that's larger than the store overwrites its own start" {
   var store = Store.new(:overwrite, 3)
   store.record(1_000_000)
-  expect store.overwritten.runs == [Span { start: 0, end: 999_997 }]
+  expect store.overwritten.runs == Deque.of([Span { start: 0, end: 999_997 }])
 }
