@@ -44,3 +44,19 @@ for mode in protected overwrite; do
     done
   done
 done
+
+# Prints this many stores, each of which makes a packet in every second of this long a time.
+busy_stores() {
+  awk -v count="$1" -v time="$2" 'BEGIN {
+    for (i = 0; i < count; i++) {
+      print "store s" i " size " 1 + i * 7 % 50 "MB packet 1kB overwrite"
+      print "observe s" i " at 0s for " time " rate 8kbps"
+    }
+  }'
+}
+
+{
+  busy_stores 2047 2h
+  echo 'contact relay at 0s for 2h1s rate 1Gbps'
+} | expect_quick 'the most stores, which all send in every second'
+[ "$(grep -c ' 7,200  *7,200  *0  *0  *0$' out)" = 2047 ]
