@@ -60,3 +60,15 @@ busy_stores() {
   echo 'contact relay at 0s for 2h1s rate 1Gbps'
 } | expect_quick 'the most stores, which all send in every second'
 [ "$(grep -c ' 7,200  *7,200  *0  *0  *0$' out)" = 2047 ]
+
+# However the same 16 million seconds times stores are made up, and however many stores get a turn
+# in each second, they take much the same time.
+for count in 2 125 2000; do
+  time=$((16000000 / count))s
+  for packets_a_second in 1 $((count / 2)) $((count * 2)); do
+    {
+      busy_stores "$count" "$time"
+      echo "contact relay at 0s for $time rate $((packets_a_second * 8))kbps"
+    } | expect_quick "$count stores, and a link for $packets_a_second packets a second"
+  done
+done
