@@ -4,7 +4,7 @@ import ./plan { Instrument, Plan }
 import ./schedule
 import ./recorder { Recorder }
 import ./store { Store }
-import ./urgency { Urgency }
+import ./urgency { Turn }
 
 // Both give the same outcome. The time that `pointers` takes doesn't depend on the data's size.
 pub type Detail = packets | pointers
@@ -206,13 +206,13 @@ fn run_contact(plan: Plan, contact: Contact, edit recorders: [Recorder]) -> Cont
   }
 
   var link = Link.new(contact, plan.fades)
-  var urgencies = List<Urgency?>.filled(recorders.size, none)
+  var turns = List<Turn>()
   for now in contact.time.start..contact.time.end {
     // The link's counter is the sum of the shares, so its limit is theirs too.
     invariant bytes_in(shares, plan.instruments) == link.carried
     invariant contact.has_uplink or keep_all(old recorders, recorders)
 
-    run_second(plan, now, edit recorders, edit link, edit shares, edit urgencies)
+    run_second(plan, now, edit recorders, edit link, edit shares, edit turns)
   }
 
   // No second of the contact was left out.
@@ -246,13 +246,22 @@ spec fn is_closest_to_overflowing(recorders: [Recorder], index: Int, link: Link)
   }
 }
 
-// Whether the urgency is true of the recorder. One that has none can't use the rest of the second.
-spec fn describes(urgency: Urgency?, recorder: Recorder, link: Link) -> Bool {
-  known = urgency else return not (link.is_free() and can_send(recorder, link))
-  recorder.first_overflows_at(known.overflows_at)
+// Whether each turn has its store's overflow time, no store has two, and those that have none can't
+// send.
+spec fn are_turns_of(turns: [Turn], recorders: [Recorder], link: Link) -> Bool {
+  turns.all_distinct(turn => turn.index)
+    and every turn in turns {
+      0 <= turn.index < recorders.size
+        and recorders[turn.index].first_overflows_at(turn.urgency.overflows_at)
+    }
+    and every i, each in recorders {
+      if can_send(each, link) {
+        any turn in turns { turn.index == i }
+      }
+    }
 }
 
-// Divides the link's next second among the stores. The urgencies are only a place to work, which
+// Divides the link's next second among the stores. The turns are only a place to work, which
 // saves allocating one in each second.
 inline fn run_second(
   plan: Plan,
@@ -260,12 +269,10 @@ inline fn run_second(
   edit recorders: [Recorder],
   edit link: Link,
   edit shares: [Share],
-  edit urgencies: [Urgency?],
+  edit turns: List<Turn>,
 ) {
   proved require link.second_ends_at == link.clock_at(now)
-  proved require are_for(recorders, plan.instruments)
-    and shares.size == recorders.size
-    and urgencies.size == recorders.size
+  proved require are_for(recorders, plan.instruments) and shares.size == recorders.size
   claim link.second_ends_at == link.clock_at(now + 1)
   claim are_tallied(old recorders, recorders, old shares, shares)
   claim keep_all(old recorders, recorders)
@@ -282,26 +289,28 @@ inline fn run_second(
   }
 
   link.begin_second(now)
+  turns.clear()
   for index, edit recorder in recorders {
     invariant keep_all(old recorders, recorders)
+    invariant are_turns_of(turns, recorders[..index], link)
     invariant every i in 0..index {
-      describes(urgencies[i], recorders[i], link)
-        and recorders[i].store.produced == recorders[i].instrument.schedule.made_by(now)
+      recorders[i].store.produced == recorders[i].instrument.schedule.made_by(now)
     }
 
     recorder.record_until(now)
-    urgencies[index] = recorder.urgency()
+    if recorder.urgency() is some(found) { turns.push(Turn { index, urgency: found }) }
   }
 
-  while link.is_free() and urgency.most_urgent(urgencies) is some(index) {
+  urgency.put_in_order(edit turns)
+  for at, turn in turns {
     invariant link.carried - old link.carried
       == bytes_in(shares, plan.instruments) - bytes_in(old shares, plan.instruments)
-    invariant every i, each in recorders { describes(urgencies[i], each, link) }
+    invariant if link.is_free() { are_turns_of(turns[at..], recorders, link) }
 
+    if not link.is_free() { break }
     spec before = shares
-    give_link(index, edit recorders, edit link, edit shares[index])
-    proof one_share_changes(before, shares, index, plan.instruments)
-    urgencies[index] = none
+    give_link(turn.index, edit recorders, edit link, edit shares[turn.index])
+    proof one_share_changes(before, shares, turn.index, plan.instruments)
   }
 }
 

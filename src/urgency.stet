@@ -19,35 +19,23 @@ fn Urgency.is_ahead_of(self, other: Urgency) -> Bool {
   mine < theirs
 }
 
-// Returns the store that overflows first. A tie goes to the fuller one, and then to the one that's
-// first in the plan. A store that has nothing it could send has no urgency.
-pub fn most_urgent(urgencies: [Urgency?]) -> Int? {
-  claim (result is none) == urgencies.all(each => each is none)
-  claim if result is some(index) { 0 <= index < urgencies.size and urgencies[index] is not none }
+// A store that has something to send, by its place in the plan.
+pub data Turn { index: Int, urgency: Urgency }
+
+// Puts the store that overflows first at the front. A tie goes to the fuller one, and then to the
+// one that was first.
+pub fn put_in_order(edit turns: [Turn]) {
+  claim is_permutation(turns, old turns)
 
   // No store is passed over for one that would overflow later, or never.
-  claim if result is some(index) and urgencies[index] is some(chosen) {
-    every each in urgencies { no_later(chosen, each) }
+  claim every i in 0..turns.size {
+    every j in i..turns.size { no_later(turns[i].urgency, turns[j].urgency) }
   }
 
-  var best: (Int, Urgency)? = none
-  for index, each in urgencies {
-    invariant (best is none) == urgencies[..index].all(earlier => earlier is none)
-    invariant if best is some((at, chosen)) {
-      0 <= at < index
-        and urgencies[at] == chosen
-        and every earlier in urgencies[..index] { no_later(chosen, earlier) }
-    }
-
-    urgency = each else continue
-    if best is some((_, leader)) and not urgency.is_ahead_of(leader) { continue }
-    best = (index, urgency)
-  }
-
-  best.map(((index, _)) => index)
+  turns.sort_with((a, b) => a.urgency.is_ahead_of(b.urgency))
 }
 
-spec fn no_later(chosen: Urgency, other: Urgency?) -> Bool {
-  theirs = other?.overflows_at else return true
+spec fn no_later(chosen: Urgency, other: Urgency) -> Bool {
+  theirs = other.overflows_at else return true
   chosen.overflows_at is some(mine) and mine <= theirs
 }
