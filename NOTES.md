@@ -1,10 +1,12 @@
 # Notes
 
 ## Open questions about the spec
-- **When does the ground confirm?** SPEC.md doesn't say. Here it reports at the start and at the end of each contact that has an uplink, so a packet that's missed in one contact is repeated in a later one.
+- **When does the ground confirm?** SPEC.md doesn't say. Here it reports at the start and at the end of each contact that has an uplink, so a packet that's missed in one contact is repeated in a later one. It also means that a protected store can't reuse a slot within a contact: a 10MB store that records at 80kbps through an hour's contact at 10Mbps refuses 26MB of its 36MB. Reports every few seconds would lose none.
 - **Is a packet lost if it reached the ground, but was overwritten before the satellite heard so?** Here it isn't. It counts as confirmed, since the ground has it.
 - **What is "closest to overflowing"?** Here it's closest in time, going by the instrument's schedule, and not the fullest. A full store whose instrument is off can wait.
 - **Does a packet that was sent, but not yet released, take up room?** In the fill it does, but in the overflow time it doesn't, even at a station with no uplink. That time is when the backlog, the slots from the oldest waiting packet to the newest, would outgrow the store. The slots before it are waiting for a report, and giving their store the link wouldn't free them any sooner. So until the next report, a protected store can refuse packets before its overflow time, and another store can overwrite a packet that was missed.
+- **Should a protected store get a link that can't save it?** Here it does, if it overflows first. A full protected store can take the whole of a contact with no uplink and still refuse its next observation, while another store overwrites data that the contact could have carried. Ranking it by what it would lose after the next uplink would save that data, but the link would no longer go to the store that's closest to overflowing.
+- **Are whole seconds fine enough?** Here each second's packets reach the store at once, and a store keeps the link for the rest of a second. So an 8MB store that records 10MB a second loses 2MB in each, however fast the link is. Finer steps would avoid that, and make each run slower.
 - **What is a "better" division?** Here it loses fewer bytes in all, or as few with a lower peak in its fullest store. Every instrument's bytes count alike, but a protected store is never made to lose more.
 - **Can one instrument's packets differ in size?** Here they can't.
 
@@ -23,7 +25,7 @@
 - A store holds whole packets, and any bytes left over are unused.
 - Each instrument's packets are numbered from 0, including those that were refused. A lost range includes both of its ends.
 - Within a second, finished packets are recorded first, then the ground reports, and then packets are sent.
-- A packet may run on into a contact's next second, but it isn't started unless it would end within the contact.
+- A packet may run on into a contact's next second, but it isn't started unless it would end within the contact. It's copied out as it starts, so overwriting its slot after that doesn't harm it.
 - Stores that would overflow in the same second, or never before the plan ends, go in order of the share of their slots that's backlog, and then in the plan's order.
 - A packet is waiting if it's new or the ground has asked for a repeat. One that was missed isn't waiting until the next report.
 - A fade doesn't affect the uplink, and one outside any contact does nothing.

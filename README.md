@@ -10,7 +10,7 @@ It exits with 0 if nothing is lost, 1 if something is, 2 for a mistake in the pl
 - `--quick` moves only the pointers, and prints the same report. Use it for a long plan, or for stores that are larger than your computer's memory, which a normal run has to refuse.
 - `--no-advice` skips the search for a better division.
 
-On four cores, packets go through at about 8GB a second. The search takes about 2 seconds for a week with eight stores, and 2 minutes for a year.
+On four cores, packets go through at about 8GB a second. The search takes about 2 seconds for a week with eight stores, and 2 minutes for a year. Its time grows with the square of the stores, so a week with 32 of them can take most of a minute.
 
 ## A plan
 This is examples/morning.plan, and its report.
@@ -85,7 +85,9 @@ The proofs begin with a plan that has been read, and end with the numbers that t
 3. **The account.** At the end of a run, each store has been offered every packet that its instrument's observations make, and that many are confirmed, still stored, overwritten or refused. The overwritten and refused ranges name exactly the packets that were.
 4. **Confirmation.** A store confirms just the packets that it sent and that weren't missed. Without `--quick`, each of them goes through the ground's check first. Which packets a fade damages is only tested.
 5. **The link.** In every second of a contact, the link goes to a store that overflows no later than any other that can send. The overflow time is the first second at which the schedule would make the backlog larger than the store. The link is left idle only if no store has a new or requested packet that was ready at the start of that second, and would end within the contact. The order of stores that tie is only tested.
-6. **Advice.** A suggested division adds up to the same memory, and its figures come from simulating it. Against the figures for the plan's own sizes, it loses less, or as little with a lower highest peak, and no protected store loses more. That a suggestion is found at all is only tested, and the search is local, so it can miss the best division.
+6. **Advice.** A suggested division adds up to the same memory, and its figures come from simulating it. Against the figures for the plan's own sizes, it loses less, or as little with a lower highest peak, and no protected store loses more. That a suggestion is found at all is only tested, on plans that are built from a division that loses nothing. The search is local, so it can miss the best division.
+
+It's also proved that a run exits with 0 or 1 only if all that it printed was written.
 
 Checked at run time, except with `--quick`: each packet that's confirmed passes the ground's CRC, and has the source and position that the store's pointers say. If one doesn't, the run stops.
 
@@ -93,6 +95,7 @@ Only tested:
 - The rest of the simulation, which is compared with a packet-by-packet model on random plans: fades, ties, when the ground reports, how long a store keeps the link, the split between new data and repeats, and the fill levels and peaks.
 - That `--quick` gives the same outcome as real packets. The advice relies on this, since its trials move only the pointers.
 - Reading a plan, and refusing one that's too large. test/limits.sh runs the most observations and contacts that a plan can have.
-- Printing, and the exit code. On random plans, the report's contacts, counts and lost ranges are read back and compared with the outcome.
+- That a simulation's time keeps in step with the plan's size. test/speed.sh runs many missed packets and many stores.
+- What's printed, and the choice between exit codes 0 and 1. On random plans, the report's contacts, counts and lost ranges are read back and compared with the outcome.
 
 Nothing limits the number of lost ranges. Each takes about 400 bytes to print, and an overloaded store can add one in every second of contact, so a plan with tens of millions of them can still run out of memory, with exit code 102.

@@ -10,7 +10,8 @@ import ./units { Amount }
 pub data Mistake { line: Int?, message: Text }
 
 // A short line can ask for any number of repeats, so these limit what a plan costs to run. The
-// first two keep it within a few GB of memory, and the last within about an hour.
+// first two keep it within a few GB of memory, and the last keeps one simulation within a few
+// hours.
 const max_windows = 10_000_000             // Observations, contacts and fades.
 const max_contact_rows = 2_000_000         // The report has one for each store in each contact.
 const max_store_seconds = 100_000_000_000  // Each store is simulated in each second of contact.
