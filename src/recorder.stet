@@ -144,4 +144,5 @@ pub fn Recorder.send(edit self, burst: Burst) {
   @store.send(burst.count, arrived: not burst.is_faded)
 }
 
-pub fn Recorder.hear_report(edit self) { @store.hear_report() }
+// Hears a report at the time that it has recorded until.
+pub fn Recorder.hear_report(edit self) { @store.hear_report(now: @progress.time) }

@@ -5,6 +5,8 @@
 //
 //              released                  sent              recorded
 //   erased ...    | sent, but maybe missed | never yet sent |    ... free
+import ./arrivals { Arrivals }
+import ./misses { Misses, eventually }
 import ./spans { Span, Spans }
 
 pub type Mode = protected | overwrite
@@ -21,6 +23,13 @@ pub type Store {
   // at the ground's next report, which turns them into requests.
   missed: Spans = Spans.new(),
   requested: Spans = Spans.new(),
+
+  // The packets whose news is late, which means that it may not be ready for the next report. They
+  // cost more to keep, since each needs its time. A late miss stays here until it's repeated, and
+  // is a request once a report has come at or after its time.
+  late_misses: Misses = Misses.new(),
+  late_arrivals: Arrivals = Arrivals.new(),
+  pub readonly reported_at: Int = 0,
 
   pub readonly produced: Int = 0,
   pub readonly confirmed: Int = 0,
@@ -54,11 +63,23 @@ pub fn Store.new(mode: Mode, slots: Int) -> Store {
 
 // Whether the packet at this position is on board, and the ground doesn't have it.
 pub spec fn Store.holds_unconfirmed(self, position: Int) -> Bool {
-  @missed.has(position) or @requested.has(position) or @sent <= position < @recorded
+  @missed.has(position)
+    or @requested.has(position)
+    or @late_misses.has(position)
+    or @sent <= position < @recorded
+}
+
+// Whether the packet at this position is on board, and the news of its sending isn't ready by this
+// time.
+pub spec fn Store.lacks_news(self, position: Int, time: Int) -> Bool {
+  (@late_misses.has(position) and not @late_misses.is_ready(position, time))
+    or (position >= @released and @late_arrivals.lacks_news(position, time))
 }
 
 // How many packets are on board that the ground doesn't have.
-pub fn Store.stored(self) -> Int { @missed.total + @requested.total + (@recorded - @sent) }
+pub fn Store.stored(self) -> Int {
+  @missed.total + @requested.total + @late_misses.total() + (@recorded - @sent)
+}
 
 // How many slots are in use. A confirmed packet keeps its slot until it's released.
 pub fn Store.fill(self) -> Int { @recorded - @released }
@@ -72,7 +93,9 @@ pub fn Store.percent_of(self, fill: Int) -> Int {
 
 // Whether the packet at this position is new, or the ground has asked for it again.
 pub spec fn Store.is_waiting(self, position: Int) -> Bool {
-  @requested.has(position) or @sent <= position < @recorded
+  @requested.has(position)
+    or @late_misses.is_ready(position, @reported_at)
+    or @sent <= position < @recorded
 }
 
 // The positions that go down next. Requested repeats are older than new data, so they go first.
@@ -85,14 +108,24 @@ pub fn Store.waiting(self) -> Span {
     if @is_waiting(position) { result.start < result.end and result.start <= position }
   }
 
-  if @requested.runs.first() is some(run) { run } else { Span { start: @sent, end: @recorded } }
+  next = if @requested.runs.first() is some(run) {
+    run
+  } else {
+    Span { start: @sent, end: @recorded }
+  }
+
+  if @late_misses.first_ready(@reported_at) is some(late) and late.start < next.start {
+    return late
+  }
+
+  next
 }
 
 // The slots from the oldest waiting packet to the newest packet. It's less than the fill by the
 // packets before those, which have been sent but not released.
 pub fn Store.backlog(self) -> Int { @recorded - @waiting().start }
 
-pub fn Store.has_requests(self) -> Bool { not @requested.runs.is_empty() }
+pub fn Store.has_requests(self) -> Bool { @waiting().start < @sent }
 
 spec fn Store.next_to_send(self) -> Int {
   if @requested.runs.is_empty() { @sent } else { @requested.runs[0].start }
@@ -162,6 +195,16 @@ pub fn Store.record(edit self, count: Int) {
       @recorded += count
       @released += excess
       spec next = old @next_to_send()
+
+      // The three sets' runs can alternate, and have to be reported in order.
+      while @late_misses.first_ready(eventually) is some(late) and late.start < @released {
+        lost = Span { start: late.start, end: min(late.end, @released) }
+        @missed.move_below(lost.start, edit @overwritten)
+        @requested.move_below(lost.start, edit @overwritten)
+        @late_misses.remove_first_ready(eventually, lost.size())
+        @overwritten.add(lost)
+      }
+
       @missed.move_below(@released, edit @overwritten)
       @requested.move_below(@released, edit @overwritten)
       prove @missed.is_below(next) and @requested.is_at_least(next) and next <= @sent
@@ -173,9 +216,11 @@ pub fn Store.record(edit self, count: Int) {
   }
 }
 
-// Sends the first of the waiting packets, which either all arrive intact or are all missed.
-pub fn Store.send(edit self, count: Int, arrived: Bool) {
+// Sends the first of the waiting packets, which either all arrive intact or are all missed. Their
+// news is ready at `late_until`, or in time for the next report if that's none.
+pub fn Store.send(edit self, count: Int, arrived: Bool, late_until: Int? = none) {
   require 1 <= count <= @waiting().size()
+  require if late_until is some(ready_at) { ready_at > @reported_at }
   spec first = old @waiting().start
   claim @released == old @released and @recorded == old @recorded
   claim @transmitted == old @transmitted + count
@@ -189,26 +234,53 @@ pub fn Store.send(edit self, count: Int, arrived: Bool) {
   }
 
   start = @waiting().start
+  if start == @sent {
+    @sent += count
+  } else if @requested.runs.first()?.start == start {
+    @requested.remove_lowest(count)
+  } else {
+    @late_misses.remove_first_ready(@reported_at, count)
+  }
+
   @transmitted += count
-  if @has_requests() { @requested.remove_lowest(count) } else { @sent += count }
-  if arrived { @confirmed += count } else { @missed.add(Span { start, end: start + count }) }
+  if arrived { @confirmed += count }
+
+  run = Span { start, end: start + count }
+  match late_until {
+    none => if not arrived { @missed.add(run) }
+    some(ready_at) if arrived => {
+      // Without this, overwritten packets would pile up for as long as there's no uplink.
+      _ = @late_arrivals.skip_to_unheard(@released, @reported_at)
+      @late_arrivals.add(run, ready_at)
+    }
+    some(ready_at) => @late_misses.add(run, ready_at)
+  }
 }
 
-// Acts on the ground's report: queues a repeat of each packet that it missed, and releases all
-// those before the first.
-pub fn Store.hear_report(edit self) {
+// Acts on the ground's report of all the news that's ready by now. It queues a repeat of each
+// packet that it hears was missed, and releases all those before the first that it hasn't heard
+// arrived.
+pub fn Store.hear_report(edit self, now: Int) {
+  require now >= @reported_at
   claim every position: Int {
     @holds_unconfirmed(position) == (old self).holds_unconfirmed(position)
   }
 
-  // Every packet that the ground lacks will be sent.
-  claim every position: Int { @is_waiting(position) == @holds_unconfirmed(position) }
+  // Every packet that the ground lacks will be sent, once its news is ready.
+  claim every position: Int {
+    @is_waiting(position) == (@holds_unconfirmed(position) and not @lacks_news(position, now))
+  }
 
   // It releases all that it can.
-  claim @released == @recorded or @holds_unconfirmed(@released)
+  claim @released == @recorded or @holds_unconfirmed(@released) or @lacks_news(@released, now)
 
+  @reported_at = now
   @requested.add_all_lower(@missed)
   @missed = Spans.new()
-  @released = if @requested.runs.first() is some(run) { run.start } else { @sent }
+
+  var oldest = @requested.runs.first()?.start else @sent
+  if @late_misses.first_ready(eventually) is some(late) { oldest = min(oldest, late.start) }
+  if @late_arrivals.skip_to_unheard(@released, now) is some(late) { oldest = min(oldest, late) }
+  @released = oldest
   proof spans.total_fits_between(@requested, @released, @sent)
 }
