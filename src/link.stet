@@ -4,8 +4,13 @@ import ./packet { PacketSize }
 import ./schedule { Rate }
 import ./spans { Span }
 
-pub data Contact { station: Text, time: Span, rate: Rate, has_uplink: Bool }
-  where time.start < time.end
+pub data Contact {
+  station: Text,
+  time: Span,
+  rate: Rate,
+  has_uplink: Bool,
+  delay: Int = 0,  // The seconds from a packet's last bit until its news is ready.
+} where time.start < time.end and delay >= 0
 
 // In bytes.
 pub fn Contact.capacity(self) -> Int {
@@ -15,15 +20,25 @@ pub fn Contact.capacity(self) -> Int {
 }
 
 // Packets that go down one after another, and either all meet a fade or all miss it.
-pub data Burst { count: Int, is_faded: Bool }
+pub data Burst {
+  count: Int,
+  is_faded: Bool,
+
+  // The first second at which their news is ready, or none if it's sure to be by the next report.
+  late_until: Int? = none,
+}
 
 pub type Link {
   pub readonly time: Span,
   pub readonly rate: Rate,
+  pub readonly delay: Int,
   fades: List<Span>,  // Those that aren't over yet, in bit times, with the next one last.
   pub readonly free_at: Int = 0,
   pub readonly second_ends_at: Int = 0,
   pub readonly carried: Int = 0,  // In bytes.
+
+  // No report comes before this second.
+  pub readonly next_report: Int,
 }
   // No contact carries more bytes than its capacity.
   claim @carried * 8 <= (@time.end - @time.start) * @rate
@@ -43,7 +58,7 @@ pub fn Link.new(contact: Contact, fades: [Span]) -> Link {
     end: (min(fade.end, time.end) - time.start) * rate,
   })
 
-  Link { time, rate, fades: in_bit_times }
+  Link { time, rate, delay: contact.delay, fades: in_bit_times, next_report: time.end }
 }
 
 // The link's clock at the start of this second.
@@ -70,7 +85,14 @@ pub fn Link.has_time_for(self, packet_size: PacketSize) -> Bool {
 
 fn Link.bits_left(self) -> Int { @time.size() * @rate - @free_at }
 
-// Sends as many of the waiting packets as can start in this second, up to the edge of a fade.
+// Whether a packet that ends at this bit time has no news yet at `next_report`.
+fn Link.is_late(self, ends_at: Int) -> Bool {
+  in_time_for = @next_report - @delay - @time.start
+  in_time_for < 0 or ends_at > in_time_for * @rate
+}
+
+// Sends as many of the waiting packets as can start in this second and share their news, up to the
+// edge of a fade.
 pub fn Link.transmit(edit self, packet_size: PacketSize, waiting: Int) -> Burst {
   require @is_free(), @has_time_for(packet_size), waiting >= 1
   claim 1 <= result.count <= waiting
@@ -90,7 +112,12 @@ pub fn Link.transmit(edit self, packet_size: PacketSize, waiting: Int) -> Burst 
     count = min(count, if is_faded { (fade.end - @free_at).ceil_div(bits) } else { clear_count })
   }
 
+  // A packet that runs on into the next second has later news than those before it.
+  ends_at = @free_at + count * bits
+  if count > 1 and ends_at > @second_ends_at and @is_late(ends_at) { count -= 1 }
+
   @free_at += count * bits
   @carried += count * packet_size
-  Burst { count, is_faded }
+  if not @is_late(@free_at) { return Burst { count, is_faded } }
+  Burst { count, is_faded, late_until: @time.start + @free_at.ceil_div(@rate) + @delay }
 }

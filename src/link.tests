@@ -41,3 +41,27 @@ test "idle time can't be saved for later" {
   expect link.transmit(20, 1000).count == 5
   expect not link.has_time_for(20)
 }
+
+// Returns when the news of each packet is ready, or `-` if it is by the contact's end.
+fn news_times(packet_size: PacketSize, delay: Int) -> Text {
+  time = Span { start: 10, end: 14 }
+  var link = Link.new(Contact { station: "Troll", time, rate: 800, has_uplink: true, delay }, [])
+  var picture = ""
+  for now in 10..14 {
+    link.begin_second(now)
+    while link.is_free() and link.has_time_for(packet_size) {
+      burst = link.transmit(packet_size, 1000)
+      word = if burst.late_until is some(second) { "{second} " } else { "- " }
+      picture.add(word.repeat(burst.count))
+    }
+  }
+
+  picture.trim()
+}
+
+test "a packet's news is ready the delay after its last bit" {
+  expect news_times(40, delay: 0) == "- - - - - - - - - -"
+  expect news_times(40, delay: 2) == "- - - - - 15 15 16 16 16"
+  expect news_times(40, delay: 3) == "- - 15 15 15 16 16 17 17 17"
+  expect news_times(250, delay: 100) == "113"
+}

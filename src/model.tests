@@ -5,8 +5,12 @@ import ./simulation { ContactOutcome, Detail, Share }
 import ./spans { Spans }
 import ./worlds { Device, Window, World }
 
-type State = unsent | missed | requested | arrived
-data Held { number: Int, state: State }
+type State = unsent | missed | requested | arrived | heard_arrived
+
+// The news of a packet's latest sending is ready at `news_bits / rate` seconds.
+data Held { number: Int, state: State, news_bits: Int = 0, rate: Int = 1 }
+
+fn Held.is_on_ground(self) -> Bool { @state is :arrived | :heard_arrived }
 
 data ModelStore {
   device: Device,
@@ -46,7 +50,7 @@ fn ModelStore.record(edit self, now: Int) {
     } else {
       if @held.size == @slots() {
         oldest = @held.remove(0)
-        if oldest.state != :arrived { @overwritten.push(oldest.number) }
+        if not oldest.is_on_ground() { @overwritten.push(oldest.number) }
       }
 
       @held.push(Held { number: @produced, state: :unsent })
@@ -57,12 +61,14 @@ fn ModelStore.record(edit self, now: Int) {
   }
 }
 
-fn ModelStore.hear_report(edit self) {
+fn ModelStore.hear_report(edit self, now: Int) {
   for edit packet in @held {
+    if packet.news_bits > now * packet.rate { continue }
     if packet.state == :missed { packet.state = :requested }
+    if packet.state == :arrived { packet.state = :heard_arrived }
   }
 
-  while @held.first()?.state == :arrived { _ = @held.remove(0) }
+  while @held.first()?.state == :heard_arrived { _ = @held.remove(0) }
 }
 
 fn ModelStore.next_to_send(self) -> Int? {
@@ -95,6 +101,8 @@ fn Model.send_for_a_second(edit self, now: Int, contact: Window, fades: [Window]
       @bit_clock = end
       outcome.carried += store.device.packet_size
       if store.held[at].state == :requested { share.repeats += 1 } else { share.new += 1 }
+      store.held[at].news_bits = end + (contact.delay else 0) * contact.rate
+      store.held[at].rate = contact.rate
       if fades.any(fade => start < fade.end * contact.rate and fade.start * contact.rate < end) {
         store.held[at].state = :missed
         share.missed += 1
@@ -120,7 +128,7 @@ fn model_of(world: World) -> Model {
 
       for index, edit store in model.stores {
         if contact.has_uplink and (now == contact.start or now == contact.end) {
-          store.hear_report()
+          store.hear_report(now)
         }
 
         if now == contact.end {
@@ -152,7 +160,7 @@ fn expect_agreement(world: World, detail: Detail) {
     store = outcome.stores[index].store
     expect store.produced == expected.finish_times.size
     expect store.confirmed == expected.confirmed
-    expect store.stored() == expected.held.count(packet => packet.state != :arrived)
+    expect store.stored() == expected.held.count(packet => not packet.is_on_ground())
     expect numbers_in(store.overwritten) == expected.overwritten
     expect numbers_in(store.refused) == expected.refused
     expect store.fill() == expected.held.size
@@ -164,6 +172,10 @@ fn expect_agreement(world: World, detail: Detail) {
 
 test "the simulation agrees with the model" (seed: u64, detail: Detail) {
   expect_agreement(worlds.random_world(seed), detail)
+}
+
+test "they agree when news takes time" (seed: u64, detail: Detail) {
+  expect_agreement(worlds.random_world_with_news(seed), detail)
 }
 
 test "they agree on fixed worlds, many of which lose packets in a store that repeats some" {

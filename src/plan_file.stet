@@ -173,12 +173,14 @@ fn Draft.add_observations(edit self, line: Int, name: Str, words: [Str]) {
 
 fn Draft.add_contacts(edit self, line: Int, station: Str, words: [Str]) {
   if station == "no-uplink" { fail problem("the station's name is missing") }
-  fields = Fields.parse(words, ["at", "for", "rate", "every", "times"], flags: ["no-uplink"])
+  fields =
+    Fields.parse(words, ["at", "for", "rate", "every", "times", "delay"], flags: ["no-uplink"])
   (times, rate) = (@count_windows(fields), fields.rate())
   @count_bits(times, rate)
   has_uplink = not fields.has("no-uplink")
+  delay = if fields.has("delay") { fields.seconds("delay") } else { 0 }
   for time in times {
-    @contacts.push(Numbered { line, item: Contact { station, time, rate, has_uplink } })
+    @contacts.push(Numbered { line, item: Contact { station, time, rate, has_uplink, delay } })
     @contact_seconds += time.size()
   }
 

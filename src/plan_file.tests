@@ -122,6 +122,14 @@ test "mistakes in times and rates" {
     == "3: at 00:00:00, this overlaps the observation on line 2"
 }
 
+test "a delay is optional, and doesn't lengthen the plan" {
+  plan = parse(sample.replace("no-uplink", "delay 3h no-uplink"))
+  expect plan.contacts.map(each => each.delay) == [0, 10_800]
+  expect plan.end() == parse(sample).end()
+  expect complaint("contact x delay 0s at 0s for 1s rate 1bps") == "accepted"
+  expect complaint("contact x delay 1s delay 1s") == "2: `delay` is given twice"
+}
+
 test "numbers that would overflow are refused" {
   expect complaint("store b size 1000000TB packet 1kB protected") == "2: too much memory to count"
   expect complaint("observe a at 0s for 9999999d rate 9999999Gbps")

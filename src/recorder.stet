@@ -127,7 +127,7 @@ fn Recorder.finish_time(edit self, number: Int) -> Int? {
 pub fn Recorder.send(edit self, burst: Burst) {
   // With a ring, no packet is confirmed until the ground has checked its bytes.
   spec first = old @store.waiting().start
-  claim before Store.send(_, count, arrived) {
+  claim before Store.send(_, count, arrived, _) {
     if arrived and (old self).has_ring() {
       Ring.downlink(
         positions: Span { start: first, end: first + count },
@@ -141,7 +141,7 @@ pub fn Recorder.send(edit self, burst: Burst) {
     ring.downlink(Span { start, end: start + burst.count }, burst.is_faded)
   }
 
-  @store.send(burst.count, arrived: not burst.is_faded)
+  @store.send(burst.count, arrived: not burst.is_faded, burst.late_until)
 }
 
 // Hears a report at the time that it has recorded until.

@@ -79,3 +79,25 @@ test "packets that were sent count as free room, even at a station with no uplin
   expect outcome.contacts[0].shares.map(share => share.new) == [5, 1]
   expect outcome.stores[0].store.refused.runs == Deque.of([Span { start: 10, end: 20 }])
 }
+
+test "news waits for the first report at or after its time, whichever station makes that" {
+  (delay, fills) = each((20, [5, 0, 0]), (26, [5, 1, 0]), (90, [5, 5, 5]))
+  outcome = outcome_of("""
+    store radar size 5kB packet 1kB protected
+    observe radar at 0s for 5s rate 8kbps
+    contact Troll at 40s for 5s rate 8kbps no-uplink delay {delay}s
+    contact Kiruna at 1m for 10s rate 8kbps delay 1d every 1m times 2
+    """)
+  expect outcome.contacts.map(contact => contact.shares[0].fill_after) == fills
+  expect outcome.stores[0].store.confirmed == 5
+}
+
+test "the longest delay doesn't overflow, on the latest and fastest contact" {
+  most = 1_000_000_000_000_000_000
+  outcome = outcome_of("""
+    store radar size 5kB packet 1kB protected
+    observe radar at 0s for 5s rate 8kbps
+    contact Troll at {most}s for 2s rate {most / 4}bps delay {most}s
+    """)
+  expect outcome.contacts[0].shares == [Share { fill_before: 5, fill_after: 5, new: 5 }]
+}
