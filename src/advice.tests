@@ -100,7 +100,7 @@ test "there's nothing to suggest for one store, or for stores with no data" {
 }
 
 test "a suggestion that's copied into the plan does what it says, and does no harm" (seed: u64) {
-  var world = worlds.random_world(seed)
+  var world = each(worlds.random_world(seed), worlds.random_world_with_news(seed))
   plan = plan_file.parse(world.plan_text())
   before = simulation.run(plan, plan.sizes, :packets)
   suggestion = suggest(plan, Trial.of(plan, plan.sizes, before)) else return

@@ -4,13 +4,16 @@ import ./packet { PacketSize }
 import ./schedule { Rate }
 import ./spans { Span }
 
+pub type Period = Int where it >= 1  // In seconds.
+
 pub data Contact {
   station: Text,
   time: Span,
   rate: Rate,
   has_uplink: Bool,
-  delay: Int = 0,  // The seconds from a packet's last bit until its news is ready.
-} where time.start < time.end and delay >= 0
+  delay: Int = 0,                 // The seconds from a packet's last bit until its news is ready.
+  report_period: Period? = none,  // With none, it reports only at its start and end.
+} where time.start < time.end and delay >= 0 and (has_uplink or report_period is none)
 
 // In bytes.
 pub fn Contact.capacity(self) -> Int {
@@ -32,12 +35,13 @@ pub type Link {
   pub readonly time: Span,
   pub readonly rate: Rate,
   pub readonly delay: Int,
+  pub readonly report_period: Period?,
   fades: List<Span>,  // Those that aren't over yet, in bit times, with the next one last.
   pub readonly free_at: Int = 0,
   pub readonly second_ends_at: Int = 0,
   pub readonly carried: Int = 0,  // In bytes.
 
-  // No report comes before this second.
+  // The second of the next report within the contact, or else its end. No report comes before it.
   pub readonly next_report: Int,
 }
   // No contact carries more bytes than its capacity.
@@ -50,7 +54,7 @@ pub fn Link.new(contact: Contact, fades: [Span]) -> Link {
   claim result.time == contact.time and result.rate == contact.rate and result.carried == 0
   claim result.free_at == 0 and result.second_ends_at == 0
 
-  Contact { time, rate, .. } = contact
+  Contact { time, rate, delay, report_period, .. } = contact
   first = fades.partition_point(fade => fade.end <= time.start)
   end = fades.partition_point(fade => fade.start < time.end)
   in_bit_times = fades[first..end].reversed().map(fade => Span {
@@ -58,7 +62,17 @@ pub fn Link.new(contact: Contact, fades: [Span]) -> Link {
     end: (min(fade.end, time.end) - time.start) * rate,
   })
 
-  Link { time, rate, delay: contact.delay, fades: in_bit_times, next_report: time.end }
+  next_report = report_after(time.start, report_period, time.end)
+  Link { time, rate, delay, report_period, fades: in_bit_times, next_report }
+}
+
+fn report_after(last: Int, period: Period?, end: Int) -> Int {
+  if period is some(seconds) { min(last + seconds, end) } else { end }
+}
+
+// Moves on from the report that's due, once the stores have heard it.
+pub fn Link.finish_report(edit self) {
+  @next_report = report_after(@next_report, @report_period, @time.end)
 }
 
 // The link's clock at the start of this second.

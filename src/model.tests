@@ -114,6 +114,13 @@ fn Model.send_for_a_second(edit self, now: Int, contact: Window, fades: [Window]
   }
 }
 
+fn reports_at(contact: Window, now: Int) -> Bool {
+  if not contact.has_uplink or now < contact.start or now > contact.end { return false }
+  now == contact.start
+    or now == contact.end
+    or (contact.reports is some(period) and (now - contact.start) % period == 0)
+}
+
 fn model_of(world: World) -> Model {
   stores = world.devices.map(device => ModelStore { device, finish_times: finish_times(device) })
   var model = Model { stores }
@@ -127,9 +134,7 @@ fn model_of(world: World) -> Model {
       }
 
       for index, edit store in model.stores {
-        if contact.has_uplink and (now == contact.start or now == contact.end) {
-          store.hear_report(now)
-        }
+        if reports_at(contact, now) { store.hear_report(now) }
 
         if now == contact.end {
           model.contacts[model.contacts.size - 1].shares[index].fill_after = store.held.size
@@ -191,4 +196,19 @@ test "they agree on fixed worlds, many of which lose packets in a store that rep
   }
 
   expect hard_cases >= 50
+}
+
+test "they agree on fixed worlds with news, in many of which it changes what's repeated" {
+  var hard_cases = 0
+  for seed in 0..500 {
+    world = worlds.random_world_with_news(u64(seed))
+    for detail in Detail.all { expect_agreement(world, detail) }
+    if repeats_in(world) != repeats_in(worlds.random_world(u64(seed))) { hard_cases += 1 }
+  }
+
+  expect hard_cases >= 50
+}
+
+fn repeats_in(world: World) -> List<Int> {
+  model_of(world).contacts.flat_map(contact => contact.shares.map(share => share.repeats))
 }

@@ -1,5 +1,5 @@
 // Reads a plan's text, whose format README.md describes.
-import ./link { Contact }
+import ./link { Contact, Period }
 import ./packet { PacketSize }
 import ./plan { Instrument, Plan }
 import ./schedule { Observation, Rate, Schedule }
@@ -66,6 +66,11 @@ fn Fields.count(self, key: Str) -> Amount {
 fn Fields.rate(self) -> Rate {
   rate = @amount("rate", units.parse_bits_per_second, "a rate such as 9600bps or 1.5Mbps")
   Rate.of(rate) else fail problem("`rate` can't be zero")
+}
+
+fn Fields.report_period(self) -> Period? {
+  if not @has("reports") { return none }
+  Period.of(@seconds("reports")) else fail problem("`reports` can't be zero")
 }
 
 // The times that `at` and `for` give, and `every` and `times` repeat. If there would be more than
@@ -173,14 +178,20 @@ fn Draft.add_observations(edit self, line: Int, name: Str, words: [Str]) {
 
 fn Draft.add_contacts(edit self, line: Int, station: Str, words: [Str]) {
   if station == "no-uplink" { fail problem("the station's name is missing") }
-  fields =
-    Fields.parse(words, ["at", "for", "rate", "every", "times", "delay"], flags: ["no-uplink"])
+  keys = ["at", "for", "rate", "every", "times", "reports", "delay"]
+  fields = Fields.parse(words, keys, flags: ["no-uplink"])
   (times, rate) = (@count_windows(fields), fields.rate())
   @count_bits(times, rate)
   has_uplink = not fields.has("no-uplink")
   delay = if fields.has("delay") { fields.seconds("delay") } else { 0 }
+  report_period = fields.report_period()
+  if report_period is not none and not has_uplink {
+    fail problem("a contact with `no-uplink` can't have `reports`")
+  }
+
   for time in times {
-    @contacts.push(Numbered { line, item: Contact { station, time, rate, has_uplink, delay } })
+    item = Contact { station, time, rate, has_uplink, delay, report_period }
+    @contacts.push(Numbered { line, item })
     @contact_seconds += time.size()
   }
 

@@ -97,6 +97,7 @@ test "a line that lacks a word is refused, whichever field comes first" {
     ("store b", ["size 1MB", "packet 1kB", each("protected", "overwrite")]),
     ("observe a", ["at 0s", "for 1s", "rate 1bps", "every 2s", "times 2"]),
     ("contact x", ["at 0s", "for 1s", "rate 1bps", "every 2s", "times 2", "no-uplink"]),
+    ("contact x", ["at 0s", "for 1s", "rate 1bps", "reports 1s", "delay 2s"]),
     ("fade", ["at 0s", "for 1s", "every 2s", "times 2"]),
   ]
   (command, fields) = lines[each(0..lines.size)]
@@ -128,6 +129,15 @@ test "a delay is optional, and doesn't lengthen the plan" {
   expect plan.end() == parse(sample).end()
   expect complaint("contact x delay 0s at 0s for 1s rate 1bps") == "accepted"
   expect complaint("contact x delay 1s delay 1s") == "2: `delay` is given twice"
+}
+
+test "mistakes in a contact's reports" {
+  contact = "contact x at 0s for 1m rate 1bps"
+  expect complaint("{contact} reports {each("1s", "2m")}") == "accepted"
+  expect complaint("{contact} reports 0s") == "2: `reports` can't be zero"
+  expect complaint("{contact} reports 1s reports 1s") == "2: `reports` is given twice"
+  expect complaint("{contact} {each("reports 1s no-uplink", "no-uplink reports 1s")}")
+    == "2: a contact with `no-uplink` can't have `reports`"
 }
 
 test "numbers that would overflow are refused" {

@@ -212,6 +212,15 @@ fn run_contact(plan: Plan, contact: Contact, edit recorders: [Recorder]) -> Cont
     invariant bytes_in(shares, plan.instruments) == link.carried
     invariant contact.has_uplink or keep_all(old recorders, recorders)
 
+    if now == link.next_report {
+      for edit recorder in recorders {
+        recorder.record_until(now)
+        recorder.hear_report()
+      }
+
+      link.finish_report()
+    }
+
     run_second(plan, now, edit recorders, edit link, edit shares, edit turns)
   }
 

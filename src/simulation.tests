@@ -101,3 +101,14 @@ test "the longest delay doesn't overflow, on the latest and fastest contact" {
     """)
   expect outcome.contacts[0].shares == [Share { fill_before: 5, fill_after: 5, new: 5 }]
 }
+
+test "with reports, a packet that a fade damages is repeated in the same contact" {
+  (period, repeats) = each((1, 2), (5, 2), (9, 1), (10, 0), (999, 0))
+  outcome = outcome_of("""
+    store radar size 20kB packet 1kB protected
+    observe radar at 0s for 8s rate 8kbps
+    contact Kiruna at 1m for 10s rate 8kbps reports {period}s
+    fade at 1m3s for 2s
+    """)
+  expect outcome.contacts[0].shares[0].repeats == repeats
+}

@@ -1,7 +1,15 @@
 // Small random plans for tests, in which stores often overflow and packets are often missed.
 import random
 
-pub data Window { start: Int, end: Int, rate: Int = 0, has_uplink: Bool = true, delay: Int? = none }
+pub data Window {
+  start: Int,
+  end: Int,
+  rate: Int = 0,
+  has_uplink: Bool = true,
+  delay: Int? = none,
+  reports: Int? = none,
+}
+
 pub data Device { size: Int, packet_size: Int, is_protected: Bool, windows: List<Window> }
 pub data World { devices: List<Device>, contacts: List<Window>, fades: List<Window> }
 
@@ -35,13 +43,16 @@ pub fn random_world(seed: u64) -> World {
   World { devices, contacts, fades }
 }
 
-// The same world, but most of its contacts have a delay, which may outlast several others.
+// The same world, but most of its contacts report while they last, and most have a delay, which may
+// outlast several others.
 pub fn random_world_with_news(seed: u64) -> World {
   var world = random_world(seed), rng = random.new(~seed)
   for edit contact in world.contacts {
     if rng.below(4) > 0 {
       contact.delay = rng.below(if rng.below(3) == 0 { 40 } else { 4 })
     }
+
+    if contact.has_uplink and rng.below(4) > 0 { contact.reports = 1 + rng.below(3) }
   }
 
   world
@@ -63,6 +74,7 @@ pub fn World.plan_text(self) -> Text {
     flag = if contact.has_uplink { "" } else { "no-uplink" }
     text.add("contact ground {contact.times()} rate {contact.rate}bps {flag}")
     if contact.delay is some(delay) { text.add(" delay {delay}s") }
+    if contact.reports is some(period) { text.add(" reports {period}s") }
     text.add("\n")
   }
 
