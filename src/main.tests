@@ -108,3 +108,180 @@ test "bad input exits with 2, and prints no report" with scenarios {
     expect run_command("").exit_code == 2
   })
 }
+
+// Expects the same report from real packets and from --quick.
+fn expect_report(plan: Str, printed: Str, exit_code: u8) {
+  for quick in ["", "--quick "] {
+    expect run_command("--no-advice {quick}-", input: plan)
+      == CommandResult { exit_code, stdout: "{printed}\n" }
+  }
+}
+
+test "reports let a protected store reuse its slots within a contact" with scenarios {
+  plan = """
+    store science size 100MB packet 10kB protected
+    observe science at 0s for 1h rate 1Mbps
+    contact Relay at 0s for 1h rate 10Mbps reports 10s delay 2s
+    """
+  printed = """
+    Contacts
+    start     station  carried           store        new  repeats  missed  fill before  after
+    00:00:00  Relay    449.8MB of 4.5GB  science  449.8MB        -       -           0%     0%
+
+    Stores, with their packets at 01:00:00
+    store    mode        size  peak fill  last fill  produced  confirmed  stored  overwritten  refused
+    science  protected  100MB         1%         0%    45,000     44,987      13            0        0
+
+    Nothing is lost.
+    """
+  with_tool(() => expect_report(plan, printed, exit_code: 0))
+}
+
+test "each miss is repeated once, even a repeat's, and the last news comes too late"
+    with scenarios {
+  plan = """
+    store a size 1kB packet 100B protected
+    observe a at 0s for 6s rate 800bps
+    contact G at 10s for 12s rate 800bps reports 1s delay 3s
+    fade at 11s for 1s
+    fade at 15s for 1s
+    """
+  printed = """
+    Contacts
+    start     station  carried        store   new  repeats  missed  fill before  after
+    00:00:10  G        800B of 1.2kB  a      600B     200B    200B          60%    50%
+
+    Stores, with their packets at 00:00:22
+    store  mode       size  peak fill  last fill  produced  confirmed  stored  overwritten  refused
+    a      protected   1kB        60%        50%         6          6       0            0        0
+
+    Nothing is lost.
+    """
+  with_tool(() => expect_report(plan, printed, exit_code: 0))
+}
+
+test "a report says nothing of a packet that's still on its way down" with scenarios {
+  plan = """
+    store a size 600B packet 150B protected
+    observe a at 0s for 12s rate 1200bps
+    contact G at 4s for 9s rate 800bps reports 1s
+    """
+  printed = """
+    Contacts
+    start     station  carried       store   new  repeats  missed  fill before  after
+    00:00:04  G        900B of 900B  a      900B        -       -         100%    50%
+
+    Stores, with their packets at 00:00:13
+    store  mode       size  peak fill  last fill  produced  confirmed  stored  overwritten  refused
+    a      protected  600B       100%        50%        12          6       2            0        4
+
+    Lost: 600B
+    store  cause    packets  size  observed from        to
+    a      refused  4-5      300B       00:00:04  00:00:06
+    a      refused  8-8      150B       00:00:08  00:00:09
+    a      refused  11-11    150B       00:00:11  00:00:12
+    """
+  with_tool(() => expect_report(plan, printed, exit_code: 1))
+}
+
+test "late news comes after the news of newer packets" with scenarios {
+  plan = """
+    store radar size 1kB packet 100B protected
+    observe radar at 0s for 4s rate 800bps
+    observe radar at 20s for 4s rate 800bps
+    observe radar at 40s for 4s rate 800bps
+    contact Troll at 10s for 4s rate 800bps no-uplink delay 50s
+    contact Kiruna at 30s for 6s rate 800bps reports 2s
+    contact Kiruna at 60s for 10s rate 800bps reports 2s
+    fade at 11s for 1s
+    fade at 32s for 1s
+    """
+  printed = """
+    Contacts
+    start     station            carried       store   new  repeats  missed  fill before  after
+    00:00:10  Troll (no uplink)  400B of 400B  radar  400B        -    100B          40%    40%
+    00:00:30  Kiruna             500B of 600B  radar  400B     100B    100B          80%    80%
+    00:01:00  Kiruna             300B of 1kB   radar  200B     100B       -         100%     0%
+
+    Stores, with their packets at 00:01:10
+    store  mode       size  peak fill  last fill  produced  confirmed  stored  overwritten  refused
+    radar  protected   1kB       100%         0%        12         10       0            0        2
+
+    Lost: 200B
+    store  cause    packets  size  observed from        to
+    radar  refused  10-11    200B       00:00:42  00:00:44
+    """
+  with_tool(() => expect_report(plan, printed, exit_code: 1))
+}
+
+test "packets are overwritten while their news is on its way" with scenarios {
+  plan = """
+    store camera size 400B packet 100B overwrite
+    observe camera at 0s for 10s rate 800bps
+    contact G delay 4s reports 2s at 1s for 14s rate 800bps
+    fade at 2s for 1s
+    fade at 9s for 1s
+    """
+  printed = """
+    Contacts
+    start     station  carried       store   new  repeats  missed  fill before  after
+    00:00:01  G        1kB of 1.4kB  camera  1kB        -    200B          25%    50%
+
+    Stores, with their packets at 00:00:15
+    store   mode       size  peak fill  last fill  produced  confirmed  stored  overwritten  refused
+    camera  overwrite  400B       100%        50%        10          8       1            1        0
+
+    Lost: 100B
+    store   cause        packets  size  observed from        to
+    camera  overwritten  1-1      100B       00:00:01  00:00:02
+    """
+  with_tool(() => expect_report(plan, printed, exit_code: 1))
+}
+
+test "each contact counts its reports from its own start" with scenarios {
+  plan = """
+    store camera size 800B packet 100B overwrite
+    store health size 300B packet 50B protected
+    observe camera at 0s for 6s rate 800bps every 17s times 2
+    observe health at 0s for 30s rate 200bps
+    contact G at 5s for 8s rate 1200bps reports 3s delay 1s every 17s times 2
+    fade at 6s for 1s every 17s times 2
+    """
+  printed = """
+    Contacts
+    start     station  carried         store    new  repeats  missed  fill before  after
+    00:00:05  G        1.1kB of 1.2kB  camera  600B     200B    200B          62%    12%
+                                       health  300B      50B     50B          33%    16%
+    00:00:22  G        1.2kB of 1.2kB  camera  600B     200B    200B          75%    12%
+                                       health  400B        -       -         100%    33%
+
+    Stores, with their packets at 00:00:30
+    store   mode       size  peak fill  last fill  produced  confirmed  stored  overwritten  refused
+    camera  overwrite  800B        75%        12%        12         12       0            0        0
+    health  protected  300B       100%        33%        15         14       1            0        0
+
+    Nothing is lost.
+    """
+  with_tool(() => expect_report(plan, printed, exit_code: 0))
+}
+
+test "a mistake in `reports` exits with 2, and names its line" with scenarios {
+  no_uplink = """
+    store a size 1kB packet 100B protected
+    contact Troll at 0s for 1m rate 800bps no-uplink reports 10s
+    """
+  zero = """
+    store a size 1kB packet 100B protected
+    contact G at 0s for 1m rate 800bps delay 0s reports 2m
+    contact G at 1m for 1m rate 800bps reports 0s
+    """
+  with_tool(() => {
+    expect run_command("-", input: no_uplink) == CommandResult {
+      exit_code: 2,
+      stderr: "recorder: line 2: a contact with `no-uplink` can't have `reports`\n",
+    }
+
+    expect run_command("-", input: zero)
+      == CommandResult { exit_code: 2, stderr: "recorder: line 3: `reports` can't be zero\n" }
+  })
+}
