@@ -99,10 +99,12 @@ pub fn Link.has_time_for(self, packet_size: PacketSize) -> Bool {
 
 fn Link.bits_left(self) -> Int { @time.size() * @rate - @free_at }
 
-// Whether a packet that ends at this bit time has no news yet at `next_report`.
-fn Link.is_late(self, ends_at: Int) -> Bool {
-  in_time_for = @next_report - @delay - @time.start
-  in_time_for < 0 or ends_at > in_time_for * @rate
+// The first second at which there's news of a packet that ends at this bit time, or none if that's
+// no later than `next_report`.
+fn Link.late_until(self, ends_at: Int) -> Int? {
+  seconds_covered = @next_report - @delay - @time.start
+  if seconds_covered >= 0 and ends_at <= seconds_covered * @rate { return none }
+  @time.start + ends_at.ceil_div(@rate) + @delay
 }
 
 // Sends as many of the waiting packets as can start in this second and share their news, up to the
@@ -126,12 +128,16 @@ pub fn Link.transmit(edit self, packet_size: PacketSize, waiting: Int) -> Burst 
     count = min(count, if is_faded { (fade.end - @free_at).ceil_div(bits) } else { clear_count })
   }
 
-  // A packet that runs on into the next second has later news than those before it.
-  ends_at = @free_at + count * bits
-  if count > 1 and ends_at > @second_ends_at and @is_late(ends_at) { count -= 1 }
+  var ends_at = @free_at + count * bits, late_until = @late_until(ends_at)
 
-  @free_at += count * bits
+  // A packet that runs on into the next second has later news than those before it.
+  if late_until is not none and count > 1 and ends_at > @second_ends_at {
+    count -= 1
+    ends_at -= bits
+    late_until = @late_until(ends_at)
+  }
+
+  @free_at = ends_at
   @carried += count * packet_size
-  if not @is_late(@free_at) { return Burst { count, is_faded } }
-  Burst { count, is_faded, late_until: @time.start + @free_at.ceil_div(@rate) + @delay }
+  Burst { count, is_faded, late_until }
 }

@@ -3,6 +3,7 @@
 // A store repeats the oldest one whose news it has heard, but overwrites the oldest of them all,
 // and news can come in any order. So they're kept in a balanced (AVL) tree, in order of position,
 // and each part of it knows when its first news is ready.
+import hint
 import ./spans { Span }
 
 pub type Misses { root: Tree? }
@@ -38,8 +39,11 @@ pub fn Misses.add(edit self, run: Span, ready_at: Int) {
   }
 }
 
+pub fn Misses.has_ready(self, time: Int) -> Bool { @root is some(root) and root.ready_at <= time }
+
 // The oldest run whose news is ready by this time.
 pub fn Misses.first_ready(self, time: Int) -> Span? {
+  claim (result is not none) == @has_ready(time)
   claim if result is some(run) { run.start < run.end and @is_ready(run.start, time) }
   claim every position: Int {
     match result {
@@ -48,7 +52,9 @@ pub fn Misses.first_ready(self, time: Int) -> Span? {
     }
   }
 
-  if @root is some(root) and root.ready_at <= time { root.first_ready(time) } else { none }
+  if not @has_ready(time) { return none }
+  hint.cold_path()
+  @root?.first_ready(time)
 }
 
 // Removes this many packets from the start of that run.

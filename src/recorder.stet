@@ -61,7 +61,7 @@ pub fn Recorder.add_ring(edit self, source: Source, slots: Int) {
 }
 
 // Offers the store every packet that the instrument has finished by this time.
-pub fn Recorder.record_until(edit self, now: Int) {
+pub inline fn Recorder.record_until(edit self, now: Int) {
   claim @continues(old self) and @store.produced == @instrument.schedule.made_by(now)
 
   count = @progress.finished_by(now) - @store.produced
@@ -98,7 +98,7 @@ pub fn Recorder.urgency(edit self) -> Urgency? {
       and found.slots == @store.slots
   }
 
-  if @store.waiting().size() == 0 { return none }
+  if not @store.has_waiting() { return none }
 
   // Only the backlog counts against the room, even with no uplink. The link can't free the slots
   // before it any sooner, since they're only waiting for the ground's report.

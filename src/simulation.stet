@@ -271,7 +271,8 @@ spec fn are_turns_of(turns: [Turn], recorders: [Recorder], link: Link) -> Bool {
 }
 
 // Divides the link's next second among the stores. The turns are only a place to work, which
-// saves allocating one in each second.
+// saves allocating one in each second. A run is up to a fifth slower unless the functions that this
+// calls for each store are inline too.
 inline fn run_second(
   plan: Plan,
   now: Int,
@@ -324,13 +325,13 @@ inline fn run_second(
 }
 
 // Gives one store the link, until this second is used up or it has nothing more that fits.
-fn give_link(index: Int, edit recorders: [Recorder], edit link: Link, edit share: Share) {
+inline fn give_link(index: Int, edit recorders: [Recorder], edit link: Link, edit share: Share) {
   proved require is_closest_to_overflowing(recorders, index, link)
 
   send_waiting(edit recorders[index], edit link, edit share)
 }
 
-fn send_waiting(edit recorder: Recorder, edit link: Link, edit share: Share) {
+inline fn send_waiting(edit recorder: Recorder, edit link: Link, edit share: Share) {
   claim not (link.is_free() and can_send(recorder, link))
   claim link.free_at - old link.free_at == (link.carried - old link.carried) * 8
     and link.free_at >= old link.free_at
@@ -342,10 +343,8 @@ fn send_waiting(edit recorder: Recorder, edit link: Link, edit share: Share) {
     == (share.sent() - (old share).sent()) * recorder.instrument.packet_size
 
   packet_size = recorder.instrument.packet_size
-  while link.is_free() and link.has_time_for(packet_size) {
-    waiting = recorder.store.waiting().size()
-    if waiting == 0 { return }
-    burst = link.transmit(packet_size, waiting)
+  while recorder.store.has_waiting() and link.is_free() and link.has_time_for(packet_size) {
+    burst = link.transmit(packet_size, recorder.store.waiting().size())
     if recorder.store.has_requests() {
       share.repeats += burst.count
     } else {

@@ -119,7 +119,7 @@ pub fn Spans.remove_lowest(edit self, count: Int) {
 }
 
 // Moves every number that's below the limit to a set whose numbers are all lower still.
-pub fn Spans.move_below(edit self, limit: Int, edit lower: Spans) {
+pub inline fn Spans.move_below(edit self, limit: Int, edit lower: Spans) {
   proved require every run in @runs.items() { lower.is_below(run.start) }
   claim @total + lower.total == old @total + old lower.total
   claim every number: Int { @has(number) == ((old self).has(number) and number >= limit) }

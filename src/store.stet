@@ -108,14 +108,10 @@ pub fn Store.waiting(self) -> Span {
     if @is_waiting(position) { result.start < result.end and result.start <= position }
   }
 
-  next = if @requested.runs.first() is some(run) {
-    run
-  } else {
-    Span { start: @sent, end: @recorded }
-  }
-
+  var next = Span { start: @sent, end: @recorded }
+  if @requested.runs.first() is some(run) { next = run }
   if @late_misses.first_ready(@reported_at) is some(late) and late.start < next.start {
-    return late
+    next = late
   }
 
   next
@@ -125,14 +121,22 @@ pub fn Store.waiting(self) -> Span {
 // packets before those, which have been sent but not released.
 pub fn Store.backlog(self) -> Int { @recorded - @waiting().start }
 
-pub fn Store.has_requests(self) -> Bool { @waiting().start < @sent }
+pub fn Store.has_requests(self) -> Bool {
+  not @requested.runs.is_empty() or @late_misses.has_ready(@reported_at)
+}
+
+pub fn Store.has_waiting(self) -> Bool {
+  claim result == (@waiting().size() > 0)
+
+  @sent < @recorded or @has_requests()
+}
 
 spec fn Store.next_to_send(self) -> Int {
   if @requested.runs.is_empty() { @sent } else { @requested.runs[0].start }
 }
 
 // Offers the store the instrument's next packets.
-pub fn Store.record(edit self, count: Int) {
+pub inline fn Store.record(edit self, count: Int) {
   require count >= 0
   claim @produced == old @produced + count and @confirmed == old @confirmed
   claim @transmitted == old @transmitted
