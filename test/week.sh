@@ -48,3 +48,10 @@ grep -qx 'A better division of the 500MB loses nothing' packets
 tail -n 4 packets | paste stores - | awk '{ print $1, $2, $3, $10, $5, $6, $7 }' > better
 cat better events | "$PROGRAM" --no-advice - > after
 grep -qx 'Nothing is lost.' after
+
+# Real packets and pointers also agree when reports come during the passes, and news takes time.
+sed '/Svalbard/s/$/ reports 1s delay 2s/; /Troll/s/$/ delay 3h/' plan > with_news
+"$PROGRAM" with_news > packets || [ $? = 1 ]
+"$PROGRAM" --quick with_news > pointers || [ $? = 1 ]
+cmp packets pointers
+grep -q '^A better division of the 500MB' packets
