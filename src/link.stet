@@ -48,11 +48,13 @@ pub type Link {
   claim @carried * 8 <= (@time.end - @time.start) * @rate
 
   claim 0 <= @carried * 8 <= @free_at
+  claim @second_ends_at % @rate == 0 and @second_ends_at - @rate <= @free_at
 
 // The fades are in seconds, in order and apart. Those outside the contact don't matter.
 pub fn Link.new(contact: Contact, fades: [Span]) -> Link {
   claim result.time == contact.time and result.rate == contact.rate and result.carried == 0
   claim result.free_at == 0 and result.second_ends_at == 0
+  claim result.delay == contact.delay and result.report_period == contact.report_period
 
   Contact { time, rate, delay, report_period, .. } = contact
   first = fades.partition_point(fade => fade.end <= time.start)
@@ -99,9 +101,21 @@ pub fn Link.has_time_for(self, packet_size: PacketSize) -> Bool {
 
 fn Link.bits_left(self) -> Int { @time.size() * @rate - @free_at }
 
+// Whether this gives the right news of a packet that ends at this bit time. A report, from the next
+// one on, has to tell it just if the packet's last bit was down at least the delay before.
+pub spec fn Link.is_news_time(self, late_until: Int?, ends_at: Int) -> Bool {
+  every report: Int {
+    if report >= @next_report {
+      (report >= (late_until else report)) == (ends_at <= @clock_at(report - @delay))
+    }
+  }
+}
+
 // The first second at which there's news of a packet that ends at this bit time, or none if that's
 // no later than `next_report`.
 fn Link.late_until(self, ends_at: Int) -> Int? {
+  claim @is_news_time(result, ends_at)
+
   seconds_covered = @next_report - @delay - @time.start
   if seconds_covered >= 0 and ends_at <= seconds_covered * @rate { return none }
   @time.start + ends_at.ceil_div(@rate) + @delay
@@ -117,6 +131,11 @@ pub fn Link.transmit(edit self, packet_size: PacketSize, waiting: Int) -> Burst 
   // The link is busy for just as long as the packets take, and they all start in this second.
   claim @free_at - packet_size * 8 < @second_ends_at
   claim @free_at == old @free_at + result.count * packet_size * 8
+
+  // Each packet's news is ready the delay after its own last bit.
+  claim every nth in 1..=result.count {
+    @is_news_time(result.late_until, old @free_at + nth * packet_size * 8)
+  }
 
   bits = packet_size * 8
   var count = min(waiting, min((@second_ends_at - @free_at).ceil_div(bits), @bits_left() / bits))

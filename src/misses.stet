@@ -90,7 +90,7 @@ data Halves { low: Tree, high: Tree }
 
 spec fn Tree.news_time(self, position: Int) -> Int? {
   claim if result is some(time) { @span.has(position) and @ready_at <= time <= eventually }
-  claim if position == @span.start { result is not none }
+  claim if position == @span.start or position == @span.end - 1 { result is not none }
 
   if @halves is some(halves) {
     return halves.low.news_time(position) else halves.high.news_time(position)
@@ -227,4 +227,42 @@ fn Tree.without_first_ready(take self, time: Int, count: Int) -> Tree? {
 
   if count == @span.size() { return none }
   leaf(Span { start: @span.start + count, end: @span.end }, @ready_at)
+}
+
+pub spec fn Misses.count_below(self, limit: Int) -> Int { @root?.count_below(limit) else 0 }
+
+spec fn Tree.count_below(self, limit: Int) -> Int {
+  claim if limit <= @span.start { result == 0 }
+  claim if limit >= @span.end { result == @total }
+
+  halves = @halves else return @span.count_below(limit)
+  halves.low.count_below(limit) + halves.high.count_below(limit)
+}
+
+pub proof fn counted_between(misses: Misses, low: Int, high: Int) {
+  require every position: Int {
+    if misses.has(position) { low <= position < high }
+  }
+
+  claim misses.count_below(low) == 0 and misses.count_below(high) == misses.total()
+
+  if misses.root is some(root) {
+    prove misses.has(root.span.start) and misses.has(root.span.end - 1)
+  }
+}
+
+pub proof fn counted_once(misses: Misses, position: Int) {
+  claim misses.count_below(position + 1) <= misses.count_below(position) + Int(misses.has(position))
+
+  if misses.root is some(root) { counted_in_one_leaf(root, position) }
+}
+
+proof fn counted_in_one_leaf(tree: Tree, position: Int) {
+  claim tree.count_below(position + 1)
+    <= tree.count_below(position) + Int(tree.news_time(position) is not none)
+
+  if tree.halves is some(halves) {
+    counted_in_one_leaf(halves.low, position)
+    counted_in_one_leaf(halves.high, position)
+  }
 }

@@ -136,6 +136,8 @@ pub fn Recorder.send(edit self, burst: Burst) {
     }
   }
 
+  claim before Store.send(_, _, _, late_until) { late_until == burst.late_until }
+
   if @ring is some(ring) {
     start = @store.waiting().start
     ring.downlink(Span { start, end: start + burst.count }, burst.is_faded)

@@ -211,6 +211,10 @@ fn run_contact(plan: Plan, contact: Contact, edit recorders: [Recorder]) -> Cont
     // The link's counter is the sum of the shares, so its limit is theirs too.
     invariant bytes_in(shares, plan.instruments) == link.carried
     invariant contact.has_uplink or keep_all(old recorders, recorders)
+    invariant contact.has_uplink or link.next_report == contact.time.end
+
+    // No report is skipped, and none comes sooner than the link took it to.
+    invariant now <= link.next_report <= contact.time.end
 
     if now == link.next_report {
       for edit recorder in recorders {

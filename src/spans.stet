@@ -33,6 +33,16 @@ pub spec fn Spans.is_below(self, high: Int) -> Bool {
   every run in @runs.items() { run.end <= high }
 }
 
+// Whether any bound on the other set is one on this set too.
+pub spec fn Spans.is_within(self, other: Spans) -> Bool {
+  every low: Int {
+    if other.is_at_least(low) { @is_at_least(low) }
+  }
+    and every high: Int {
+      if other.is_below(high) { @is_below(high) }
+    }
+}
+
 // Adds numbers that are above all those in the set.
 pub fn Spans.add(edit self, span: Span) {
   proved require @is_below(span.start)
@@ -162,17 +172,48 @@ pub inline fn Spans.move_below(edit self, limit: Int, edit lower: Spans) {
   }
 }
 
-pub proof fn total_fits_between(spans: Spans, low: Int, high: Int) {
-  require low <= high, spans.is_at_least(low), spans.is_below(high)
-  claim spans.total <= high - low
+pub proof fn in_order_if_all_are(lower: Spans, upper: Spans) {
+  require every low: Int, high: Int {
+    if lower.has(low) and upper.has(high) { low < high }
+  }
 
-  runs_fit_between(spans.runs.items(), low, high)
+  claim every run in upper.runs.items() { lower.is_below(run.start) }
+
+  prove every run in upper.runs.items() { upper.has(run.start) }
+  prove every run in lower.runs.items() { lower.has(run.end - 1) }
 }
 
-proof fn runs_fit_between(runs: [Span], low: Int, high: Int) {
-  require low <= high, every run in runs { low <= run.start and run.end <= high }
-  require are_apart(runs)
-  claim runs.sum(run => run.end - run.start) <= high - low
+pub proof fn below_if_all_are(spans: Spans, high: Int) {
+  require every number: Int {
+    if spans.has(number) { number < high }
+  }
 
-  if runs.last() is some(last) { runs_fit_between(runs[..runs.size - 1], low, last.start) }
+  claim spans.is_below(high)
+
+  prove every run in spans.runs.items() { spans.has(run.end - 1) }
+}
+
+pub spec fn Span.count_below(self, limit: Int) -> Int { max(min(@end, limit) - @start, 0) }
+
+pub spec fn Spans.count_below(self, limit: Int) -> Int {
+  @runs.items().sum(run => run.count_below(limit))
+}
+
+pub proof fn counted_between(spans: Spans, low: Int, high: Int) {
+  require spans.is_at_least(low), spans.is_below(high)
+  claim spans.count_below(low) == 0 and spans.count_below(high) == spans.total
+}
+
+pub proof fn counted_once(spans: Spans, number: Int) {
+  claim spans.count_below(number + 1) <= spans.count_below(number) + Int(spans.has(number))
+
+  counted_in_one_run(spans.runs.items(), number)
+}
+
+proof fn counted_in_one_run(runs: [Span], number: Int) {
+  require are_apart(runs)
+  claim runs.sum(run => run.count_below(number + 1))
+    <= runs.sum(run => run.count_below(number)) + Int(any run in runs { run.has(number) })
+
+  if runs.size > 0 { counted_in_one_run(runs[..runs.size - 1], number) }
 }

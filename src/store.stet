@@ -46,6 +46,17 @@ pub type Store {
 
   // The release pointer is never past a packet that the ground is still waiting for.
   claim @missed.is_at_least(@released) and @requested.is_at_least(@released)
+  claim every position: Int {
+    if @late_misses.has(position) { @released <= position < @sent }
+  }
+
+  // A packet has the news of only one sending.
+  claim are_disjoint(@missed, @requested, @late_misses)
+  claim every position: Int {
+    if position >= @released and @late_arrivals.lacks_news(position, @reported_at) {
+      position < @sent and not @holds_unconfirmed(position)
+    }
+  }
 
   // A protected store has erased no more packets than the ground has confirmed.
   claim if @mode is :protected { @overwritten.total == 0 and @released <= @confirmed }
@@ -54,6 +65,15 @@ pub type Store {
   claim @produced == @recorded + @refused.total
   claim @missed.is_below(@next_to_send()) and @requested.is_below(@sent)
   claim @overwritten.is_below(@released) and @refused.is_below(@produced)
+  claim every position: Int {
+    if @late_misses.is_ready(position, @reported_at) { @missed.is_below(position) }
+  }
+
+spec fn are_disjoint(missed: Spans, requested: Spans, late: Misses) -> Bool {
+  every position: Int {
+    if late.has(position) { not missed.has(position) and not requested.has(position) }
+  }
+}
 
 pub fn Store.new(mode: Mode, slots: Int) -> Store {
   require slots >= 1
@@ -183,6 +203,19 @@ pub inline fn Store.record(edit self, count: Int) {
       and old @backlog() <= old @fill()
   }
 
+  // Nothing changes for the packets that stay on board.
+  claim every position: Int {
+    if position < old @recorded {
+      @holds_unconfirmed(position)
+          == (position >= @released and (old self).holds_unconfirmed(position))
+        and @is_waiting(position) == (position >= @released and (old self).is_waiting(position))
+    }
+  }
+
+  claim every position: Int, time: Int {
+    @lacks_news(position, time) == (position >= @released and (old self).lacks_news(position, time))
+  }
+
   excess = count - (@slots - @fill())
   @produced += count
   if excess <= 0 {
@@ -198,24 +231,95 @@ pub inline fn Store.record(edit self, count: Int) {
     :overwrite => {
       @recorded += count
       @released += excess
+      move_misses_below(
+        @released,
+        edit @missed,
+        edit @requested,
+        edit @late_misses,
+        edit @overwritten,
+      )
+      proof spans.below_if_all_are(@overwritten, min(@sent, @released))
       spec next = old @next_to_send()
-
-      // The three sets' runs can alternate, and have to be reported in order.
-      while @late_misses.first_ready(eventually) is some(late) and late.start < @released {
-        lost = Span { start: late.start, end: min(late.end, @released) }
-        @missed.move_below(lost.start, edit @overwritten)
-        @requested.move_below(lost.start, edit @overwritten)
-        @late_misses.remove_first_ready(eventually, lost.size())
-        @overwritten.add(lost)
-      }
-
-      @missed.move_below(@released, edit @overwritten)
-      @requested.move_below(@released, edit @overwritten)
       prove @missed.is_below(next) and @requested.is_at_least(next) and next <= @sent
       if @sent < @released {
         @overwritten.add(Span { start: @sent, end: @released })
         @sent = @released
       }
+    }
+  }
+}
+
+// Moves the misses that are below the limit to `lost`. The three sets' runs can alternate, and have
+// to be added in order.
+inline fn move_misses_below(
+  limit: Int,
+  edit missed: Spans,
+  edit requested: Spans,
+  edit late: Misses,
+  edit lost: Spans,
+) {
+  proved require are_in_order(lost, missed, requested, late)
+  claim lost.total + missed.total + requested.total + late.total()
+    == old lost.total + old missed.total + old requested.total + old late.total()
+  claim every position: Int {
+    missed.has(position) == ((old missed).has(position) and position >= limit)
+      and requested.has(position) == ((old requested).has(position) and position >= limit)
+      and late.news_time(position)
+        == if position >= limit { (old late).news_time(position) } else { none }
+  }
+
+  claim every position: Int {
+    lost.has(position)
+      == ((old lost).has(position)
+        or (position < limit and is_miss(position, old missed, old requested, old late)))
+  }
+
+  claim missed.is_at_least(limit) and requested.is_at_least(limit)
+  claim missed.is_within(old missed) and requested.is_within(old requested)
+
+  while late.first_ready(eventually) is some(run) and run.start < limit {
+    invariant are_in_order(lost, missed, requested, late)
+    invariant lost.total + missed.total + requested.total + late.total()
+      == old lost.total + old missed.total + old requested.total + old late.total()
+    invariant missed.is_within(old missed) and requested.is_within(old requested)
+    invariant every position: Int {
+      if position >= limit {
+        missed.has(position) == (old missed).has(position)
+          and requested.has(position) == (old requested).has(position)
+          and late.news_time(position) == (old late).news_time(position)
+          and lost.has(position) == (old lost).has(position)
+      } else {
+        (lost.has(position) or is_miss(position, missed, requested, late))
+          == ((old lost).has(position) or is_miss(position, old missed, old requested, old late))
+      }
+    }
+
+    moved = Span { start: run.start, end: min(run.end, limit) }
+    proof spans.in_order_if_all_are(lost, missed)
+    missed.move_below(moved.start, edit lost)
+    proof spans.in_order_if_all_are(lost, requested)
+    requested.move_below(moved.start, edit lost)
+    proof spans.below_if_all_are(lost, moved.start)
+    late.remove_first_ready(eventually, moved.size())
+    lost.add(moved)
+  }
+
+  proof spans.in_order_if_all_are(lost, missed)
+  missed.move_below(limit, edit lost)
+  proof spans.in_order_if_all_are(lost, requested)
+  requested.move_below(limit, edit lost)
+}
+
+spec fn is_miss(position: Int, missed: Spans, requested: Spans, late: Misses) -> Bool {
+  missed.has(position) or requested.has(position) or late.has(position)
+}
+
+// Whether the first three sets come one after another, and the late misses are after the first.
+spec fn are_in_order(lost: Spans, missed: Spans, requested: Spans, late: Misses) -> Bool {
+  are_disjoint(missed, requested, late) and every low: Int, high: Int {
+    if (lost.has(low) and is_miss(high, missed, requested, late))
+        or (missed.has(low) and requested.has(high)) {
+      low < high
     }
   }
 }
@@ -237,7 +341,29 @@ pub fn Store.send(edit self, count: Int, arrived: Bool, late_until: Int? = none)
         and not (arrived and first <= position < first + count))
   }
 
+  // The ground has none of them yet, and none of them is left waiting to be sent again.
+  claim every position in first..first + count {
+    (old self).holds_unconfirmed(position) and not (old self).lacks_news(position, @reported_at)
+  }
+
+  claim every position: Int {
+    @is_waiting(position) == ((old self).is_waiting(position) and position >= first + count)
+  }
+
+  // Their news is ready at the given time, and no other packet's changes.
+  claim every position: Int, time: Int {
+    if time >= @reported_at {
+      @lacks_news(position, time)
+        == if first <= position < first + count {
+          late_until is some(ready_at) and time < ready_at
+        } else {
+          (old self).lacks_news(position, time)
+        }
+    }
+  }
+
   start = @waiting().start
+  prove if not @requested.runs.is_empty() { @requested.has(@next_to_send()) }
   if start == @sent {
     @sent += count
   } else if @requested.runs.first()?.start == start {
@@ -275,6 +401,17 @@ pub fn Store.hear_report(edit self, now: Int) {
     @is_waiting(position) == (@holds_unconfirmed(position) and not @lacks_news(position, now))
   }
 
+  // News that isn't ready waits for a later report, and its packet isn't released.
+  claim every position: Int, time: Int {
+    if time >= now {
+      @lacks_news(position, time) == (old self).lacks_news(position, time)
+    }
+  }
+
+  claim every position in old @released..@released {
+    not (old self).holds_unconfirmed(position) and not (old self).lacks_news(position, now)
+  }
+
   // It releases all that it can.
   claim @released == @recorded or @holds_unconfirmed(@released) or @lacks_news(@released, now)
 
@@ -286,5 +423,33 @@ pub fn Store.hear_report(edit self, now: Int) {
   if @late_misses.first_ready(eventually) is some(late) { oldest = min(oldest, late.start) }
   if @late_arrivals.skip_to_unheard(@released, now) is some(late) { oldest = min(oldest, late) }
   @released = oldest
-  proof spans.total_fits_between(@requested, @released, @sent)
+  proof misses_fit_between(@requested, @late_misses, @released, @sent)
+}
+
+proof fn misses_fit_between(requested: Spans, late: Misses, low: Int, high: Int) {
+  require low <= high, requested.is_at_least(low), requested.is_below(high)
+  require every position: Int {
+    if late.has(position) { low <= position < high and not requested.has(position) }
+  }
+
+  claim requested.total + late.total() <= high - low
+
+  counts_fit_between(requested, late, low, high)
+  spans.counted_between(requested, low, high)
+  misses.counted_between(late, low, high)
+}
+
+proof fn counts_fit_between(requested: Spans, late: Misses, low: Int, high: Int) {
+  require low <= high
+  require every position: Int { not (late.has(position) and requested.has(position)) }
+  claim requested.count_below(high) + late.count_below(high)
+    <= requested.count_below(low) + late.count_below(low) + high - low
+
+  decreases high - low
+
+  if low < high {
+    counts_fit_between(requested, late, low, high - 1)
+    spans.counted_once(requested, high - 1)
+    misses.counted_once(late, high - 1)
+  }
 }
