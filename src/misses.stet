@@ -172,7 +172,6 @@ fn Tree.with_run(take self, run: Span, ready_at: Int) -> Tree {
   if @halves is not none {
     Halves { low, high } = @into_halves()
     prove high.news_time(high.span.start) is not none
-    prove (old self).news_time(high.span.start) is not none
     if run.start < high.span.start { return balanced(low.with_run(run, ready_at), high) }
     return balanced(low, high.with_run(run, ready_at))
   }

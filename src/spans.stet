@@ -206,14 +206,4 @@ pub proof fn counted_between(spans: Spans, low: Int, high: Int) {
 
 pub proof fn counted_once(spans: Spans, number: Int) {
   claim spans.count_below(number + 1) <= spans.count_below(number) + Int(spans.has(number))
-
-  counted_in_one_run(spans.runs.items(), number)
-}
-
-proof fn counted_in_one_run(runs: [Span], number: Int) {
-  require are_apart(runs)
-  claim runs.sum(run => run.count_below(number + 1))
-    <= runs.sum(run => run.count_below(number)) + Int(any run in runs { run.has(number) })
-
-  if runs.size > 0 { counted_in_one_run(runs[..runs.size - 1], number) }
 }

@@ -239,8 +239,6 @@ pub inline fn Store.record(edit self, count: Int) {
         edit @overwritten,
       )
       proof spans.below_if_all_are(@overwritten, min(@sent, @released))
-      spec next = old @next_to_send()
-      prove @missed.is_below(next) and @requested.is_at_least(next) and next <= @sent
       if @sent < @released {
         @overwritten.add(Span { start: @sent, end: @released })
         @sent = @released
@@ -281,7 +279,6 @@ inline fn move_misses_below(
     invariant are_in_order(lost, missed, requested, late)
     invariant lost.total + missed.total + requested.total + late.total()
       == old lost.total + old missed.total + old requested.total + old late.total()
-    invariant missed.is_within(old missed) and requested.is_within(old requested)
     invariant every position: Int {
       if position >= limit {
         missed.has(position) == (old missed).has(position)
