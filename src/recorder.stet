@@ -125,6 +125,8 @@ fn Recorder.finish_time(edit self, number: Int) -> Int? {
 
 // Sends the first waiting packets.
 pub fn Recorder.send(edit self, burst: Burst) {
+  proved require 1 <= burst.count <= @store.waiting().size()
+
   // With a ring, no packet is confirmed until the ground has checked its bytes.
   spec first = old @store.waiting().start
   claim before Store.send(_, count, arrived, _) {
@@ -147,4 +149,8 @@ pub fn Recorder.send(edit self, burst: Burst) {
 }
 
 // Hears a report at the time that it has recorded until.
-pub fn Recorder.hear_report(edit self) { @store.hear_report(now: @progress.time) }
+pub fn Recorder.hear_report(edit self) {
+  claim @continues(old self)
+
+  @store.hear_report(now: @progress.time)
+}

@@ -217,11 +217,7 @@ fn run_contact(plan: Plan, contact: Contact, edit recorders: [Recorder]) -> Cont
     invariant now <= link.next_report <= contact.time.end
 
     if now == link.next_report {
-      for edit recorder in recorders {
-        recorder.record_until(now)
-        recorder.hear_report()
-      }
-
+      report_during_contact(now, edit recorders)
       link.finish_report()
     }
 
@@ -240,6 +236,24 @@ fn run_contact(plan: Plan, contact: Contact, edit recorders: [Recorder]) -> Cont
   }
 
   ContactOutcome { carried: link.carried, shares }
+}
+
+fn report_during_contact(now: Int, edit recorders: [Recorder]) {
+  claim every i, each in recorders {
+    each.continues(old recorders[i])
+      and each.store.reported_at == now
+      and each.store.transmitted == old recorders[i].store.transmitted
+      and each.store.confirmed == old recorders[i].store.confirmed
+  }
+
+  for index, edit recorder in recorders {
+    // Without these, the proof needs a long search.
+    invariant every i in 0..index { recorders[i].store.reported_at == now }
+    invariant every i, each in recorders { each.continues(old recorders[i]) }
+
+    recorder.record_until(now)
+    recorder.hear_report()
+  }
 }
 
 // Whether the store has a packet waiting that would end within the contact.

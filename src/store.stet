@@ -324,7 +324,7 @@ spec fn are_in_order(lost: Spans, missed: Spans, requested: Spans, late: Misses)
 // Sends the first of the waiting packets, which either all arrive intact or are all missed. Their
 // news is ready at `late_until`, or in time for the next report if that's none.
 pub fn Store.send(edit self, count: Int, arrived: Bool, late_until: Int? = none) {
-  require 1 <= count <= @waiting().size()
+  proved require 1 <= count <= @waiting().size()
   require if late_until is some(ready_at) { ready_at > @reported_at }
   spec first = old @waiting().start
   claim @released == old @released and @recorded == old @recorded
