@@ -117,7 +117,7 @@ pub fn Progress.finished_by(edit self, time: Int) -> Int {
 
 // When the instrument takes a packet's data, rounded out to whole seconds. The packet reaches the
 // store at the end of that time. Returns none if the schedule ends before this packet.
-pub fn Schedule.time_of(self, number: Int) -> Span? {
+pub inline fn Schedule.time_of(self, number: Int) -> Span? {
   require number >= 0
   claim @finishes_at(number, result?.end)
 
