@@ -10,7 +10,7 @@ It exits with 0 if nothing is lost, 1 if something is, 2 for a mistake in the pl
 - `--quick` moves only the pointers, and prints the same report. Use it for a long plan, or for stores that are larger than your computer's memory, which a normal run has to refuse.
 - `--no-advice` skips the search for a better division.
 
-On four cores, packets go through at about 8GB a second. The search takes about 2 seconds for a week with eight stores, and 2 minutes for a year. Its time grows with the square of the stores, so a week with 32 of them can take most of a minute.
+On four cores, packets go through at about 8GB a second. The search takes about 2 seconds for a week with eight stores, and 2 minutes for a year. Its time grows with the square of the stores, so a week with 32 of them can take most of a minute. With `reports 1s` and delays of hours, a week of passes takes a tenth of a second with `--quick`, and about 6 seconds with the search.
 
 ## A plan
 This is examples/morning.plan, and its report.
@@ -72,8 +72,18 @@ health     200MB       36MB       10%        61%        0B         0B
 
 Any line but `store` repeats if you add `every TIME times N`. Times are whole seconds from the plan's start, as in `0s`, `95m` or `1d2h30m`. Sizes are in B, kB, MB, GB, TB or KiB to TiB, and rates in bps, kbps, Mbps or Gbps. Contacts can't overlap, and nor can one instrument's observations. The fixed memory is the sum of the stores' sizes.
 
+A `contact` line can also have these, in any order among its other fields:
+
+| Field | Meaning |
+|-|-|
+| `reports TIME` | Besides those at the contact's start and end, the satellite hears a report every TIME after its start. It can't be `0s`, or go with `no-uplink`. |
+| `delay TIME` | The news of a packet that this contact carried, that it arrived or was missed, is ready this long after its last bit is down. It's `0s` if left out. |
+
+    contact Relay at 0s for 1h rate 10Mbps reports 10s delay 2s
+    contact Troll at 2h for 6m rate 12Mbps no-uplink delay 3h
+
 ## How it works
-Each store has three pointers: how far it has **recorded**, how far it has **sent**, and how far the ground's confirmations have **released** it. The ground reports at the start and the end of each contact with an uplink. The store then releases everything before the first missed packet, and queues the missed ones as repeats. A store's fill is all that it hasn't released, so it includes confirmed packets behind a missed one.
+Each store has three pointers: how far it has **recorded**, how far it has **sent**, and how far the ground's confirmations have **released** it. The ground reports at the start and the end of each contact with an uplink, and in between if it has `reports`. A report tells all the news that's ready, and the rest waits for a later one, from any station. The store then queues a repeat of each packet that it hears was missed, which can go down in the same contact, and releases everything before the oldest packet that it hasn't heard arrived. A store's fill is all that it hasn't released, so it includes confirmed packets that are waiting for their news, or are behind one that's missed or waiting.
 
 Each second of a contact goes first to the store that would overflow soonest, by its instrument's schedule. That time counts only the store's backlog, from its oldest waiting packet on. Earlier packets that were sent but not released count as free room, even at a station with no uplink, so a protected store may refuse packets before then. A store sends its repeats before its new data, and recording carries on meanwhile.
 
@@ -86,6 +96,8 @@ The proofs begin with a plan that has been read, and end with the numbers that t
 4. **Confirmation.** A store confirms just the packets that it sent and that weren't missed. Without `--quick`, each of them goes through the ground's check first. Which packets a fade damages is only tested.
 5. **The link.** In every second of a contact, the link goes to a store that overflows no later than any other that can send. The overflow time is the first second at which the schedule would make the backlog larger than the store. The link is left idle only if no store has a new or requested packet that was ready at the start of that second, and would end within the contact. The order of stores that tie is only tested.
 6. **Advice.** A suggested division adds up to the same memory, and its figures come from simulating it. Against the figures for the plan's own sizes, it loses less, or as little with a lower highest peak, and no protected store loses more. That a suggestion is found at all is only tested, on plans that are built from a division that loses nothing. The search is local, so it can miss the best division.
+7. **News.** A packet's news is ready just when the contact's delay has passed since its last bit. If that's after the contact's next report or its end, no report before then releases the packet or queues its repeat. Any other news comes with the next report. Only a report queues a repeat or releases a packet as confirmed, and it does so for all that its news allows. That the reports come at the plan's times is only tested.
+8. **Repeats.** A store sends only packets that it still holds and the ground lacks. A packet that's sent stops waiting, and only waits again when a report tells that this sending was missed.
 
 It's also proved that a run exits with 0 or 1 only if all that it printed was written.
 
@@ -95,7 +107,10 @@ Only tested:
 - The rest of the simulation, which is compared with a packet-by-packet model on random plans: fades, ties, when the ground reports, how long a store keeps the link, the split between new data and repeats, and the fill levels and peaks.
 - That `--quick` gives the same outcome as real packets. The advice relies on this, since its trials move only the pointers.
 - Reading a plan, and refusing one that's too large. test/limits.sh runs the most observations and contacts that a plan can have.
-- That a simulation's time keeps in step with the plan's size. test/speed.sh runs many missed packets and many stores.
+- That a simulation's time keeps in step with the plan's size. test/speed.sh runs many missed packets and many stores, and test/news.sh runs weeks of frequent reports and long delays.
+- That a plan with neither `reports` nor `delay` prints what it did before they were added. Its speed was only compared by hand.
 - What's printed, and the choice between exit codes 0 and 1. On random plans, the report's contacts, counts and lost ranges are read back and compared with the outcome.
 
 Nothing limits the number of lost ranges. Each takes about 400 bytes to print, and an overloaded store can add one in every second of contact, so a plan with tens of millions of them can still run out of memory, with exit code 102.
+
+Nor does anything limit the news that's on its way. It takes about 25 bytes for each second in which a store sends, or 100 in a fade. So a delay of an hour, on a long contact with 2,047 busy stores, can take 400MB.
