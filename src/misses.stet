@@ -3,7 +3,6 @@
 // A store repeats the oldest one whose news it has heard, but overwrites the oldest of them all,
 // and news can come in any order. So they're kept in a balanced (AVL) tree, in order of position,
 // and each part of it knows when its first news is ready.
-import hint
 import ./spans { Span }
 
 pub type Misses { root: Tree? }
@@ -53,7 +52,6 @@ pub fn Misses.first_ready(self, time: Int) -> Span? {
   }
 
   if not @has_ready(time) { return none }
-  hint.cold_path()
   @root?.first_ready(time)
 }
 
