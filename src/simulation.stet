@@ -360,6 +360,9 @@ inline fn send_waiting(edit recorder: Recorder, edit link: Link, edit share: Sha
   claim link.carried - old link.carried
     == (share.sent() - (old share).sent()) * recorder.instrument.packet_size
 
+  // The store is given just the fade and the news that the link worked out.
+  claim before Recorder.send(_, sent) { last Link.transmit returned sent }
+
   packet_size = recorder.instrument.packet_size
   while recorder.store.has_waiting() and link.is_free() and link.has_time_for(packet_size) {
     burst = link.transmit(packet_size, recorder.store.waiting().size())
