@@ -1,7 +1,7 @@
 # Notes
 
 ## Open questions about the spec
-None.
+- **Should a store be brought up to its `least` when that does no good?** Here it isn't, since rule 6 outranks the promise. If each division that gives every store its least size does no better than the plan's own sizes, or makes a protected store lose more, the report says only that no better division was found. So it doesn't tell the operator that a store is still short of its `least`.
 
 ## Rules that must always hold
 1. A protected store never erases a packet that the ground hasn't confirmed. When it's full it refuses new packets, and only then.
@@ -13,6 +13,8 @@ None.
 7. The satellite never releases a packet as confirmed, or repeats one, before a report has brought its news.
 8. A packet that the ground has is never sent again, and each miss causes at most one repeat.
 9. `reports` and `delay` cost a plan that uses neither of them nothing: they don't change what it prints, or slow it down.
+10. No suggestion gives a store less than its least size, which is its `least` or one packet, whichever is more.
+11. `least` changes nothing in a report but the suggestion, and nothing at all in the report of a plan that doesn't use it.
 
 ## Other rules
 - A packet counts as confirmed once it arrives intact, even if it's overwritten, or the plan ends, before the satellite hears so.
@@ -23,6 +25,8 @@ None.
 - The link goes by the overflow time even where it can't save that store. A full protected store can take the whole of a contact with no uplink, while another overwrites data that the contact could have carried.
 - Time moves in whole seconds. Each second's packets reach the store at once, and a store keeps the link for the rest of a second. So an 8MB store that records 10MB a second loses 2MB in each, however fast the link is.
 - A "better" division loses fewer bytes in all, or as few with a lower peak in its fullest store, under the same reports and delays. Every instrument's bytes count alike.
+- A suggestion is compared with the plan's own sizes, even if those leave a store short of its `least`.
+- `least 0B` is a mistake in its line. Least sizes that add up to more than the memory are a mistake in the whole plan, even with `--no-advice`, so the message gives both totals exactly, and names no line.
 - All of one instrument's packets have the same size.
 - A plan's lines end with LF or CR LF. Any other line break inside a line, even in its comment, is a mistake in the plan.
 - A station can't be named `no-uplink`.
