@@ -285,3 +285,27 @@ test "a mistake in `reports` exits with 2, and names its line" with scenarios {
       == CommandResult { exit_code: 2, stderr: "recorder: line 3: `reports` can't be zero\n" }
   })
 }
+
+// Two 500B stores with these extra fields. The camera makes this many packets, and the tracker one.
+fn tracker_plan(camera_fields: Str, tracker_fields: Str, packets: Int = 9) -> Text {
+  """
+    store cam size 500B packet 100B overwrite {camera_fields}
+    store ais size 500B packet 100B overwrite {tracker_fields}
+    observe cam at 0s for {packets}s rate 800bps
+    observe ais at 0s for 1s rate 800bps
+    contact G at 20s for 10s rate 800bps
+    """
+}
+
+test "a mistake in the least sizes exits with 2, even with no advice" with scenarios {
+  arguments = each("-", "--no-advice -")
+  with_tool(() => {
+    expect run_command(arguments, input: tracker_plan("least 901B", "")) == CommandResult {
+      exit_code: 2,
+      stderr: "recorder: the stores' least sizes add up to 1.001kB, but the memory is only 1kB\n",
+    }
+
+    expect run_command(arguments, input: tracker_plan("least 200B", "least 0B"))
+      == CommandResult { exit_code: 2, stderr: "recorder: line 2: `least` can't be zero\n" }
+  })
+}

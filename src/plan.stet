@@ -14,7 +14,8 @@ pub fn Instrument.ring_slots(self, size: Int) -> Int {
 
 pub data Plan {
   instruments: List<Instrument>,
-  sizes: List<Int>,  // The size of each instrument's store.
+  sizes: List<Int>,        // The size of each instrument's store.
+  least_sizes: List<Int>,  // The least that a suggestion may give each, which is a packet or more.
 
   // These are in order, and neither list has any overlaps.
   contacts: List<Contact>,

@@ -73,6 +73,14 @@ fn Fields.report_period(self) -> Period? {
   Period.of(@seconds("reports")) else fail problem("`reports` can't be zero")
 }
 
+// A store needs room for one packet, whatever its `least` is.
+fn Fields.least_size(self, packet_size: PacketSize) -> Amount {
+  if not @has("least") { return packet_size }
+  least = @bytes("least")
+  if least == 0 { fail problem("`least` can't be zero") }
+  max(least, packet_size)
+}
+
 // The times that `at` and `for` give, and `every` and `times` repeat. If there would be more than
 // `room` of them, it fails before it makes any.
 fn Fields.windows(self, room: Int) -> List<Span> {
@@ -102,6 +110,7 @@ data Numbered<T> { line: Int, item: T }
 data StoreDraft {
   mode: Mode,
   size: Amount,
+  least_size: Amount,
   packet_size: PacketSize,
   observations: List<Numbered<Observation>> = [],
 }
@@ -141,7 +150,7 @@ fn Draft.add_store(edit self, name: Str, words: [Str]) {
     fail problem("a packet's header can only tell {packet.source_count} stores apart")
   }
 
-  fields = Fields.parse(words, ["size", "packet"], flags: ["protected", "overwrite"])
+  fields = Fields.parse(words, ["size", "packet", "least"], flags: ["protected", "overwrite"])
   size = fields.bytes("size")
   packet_size = PacketSize.of(fields.bytes("packet"))
     else fail problem("`packet` has to be from {packet.min_size}B to {packet.max_size}B")
@@ -150,9 +159,10 @@ fn Draft.add_store(edit self, name: Str, words: [Str]) {
     fail problem("a store has to say either `protected` or `overwrite`")
   }
 
+  least_size = fields.least_size(packet_size)
   @total_memory = Amount.of(@total_memory + size) else fail problem("too much memory to count")
   mode: Mode = if fields.has("protected") { :protected } else { :overwrite }
-  @stores[name] = StoreDraft { mode, size, packet_size }
+  @stores[name] = StoreDraft { mode, size, least_size, packet_size }
   @check_contact_limits()
 }
 
@@ -227,6 +237,18 @@ fn Draft.add_line(edit self, line: Int, bytes: [u8]) {
   }
 }
 
+// Any later store adds to the memory, so this has to wait for the last line.
+fn Draft.check_least_sizes(self) {
+  var total: i128 = 0  // Ten least sizes can be too much for an Int.
+  for _, each in @stores { total += each.least_size }
+  if total <= @total_memory { return }
+
+  needed = if Amount.of(total) is some(bytes) { units.exact_size(bytes) } else { "{total}B" }
+  memory = units.exact_size(@total_memory)
+  message = "the stores' least sizes add up to {needed}, but the memory is only {memory}"
+  fail Mistake { line: none, message }
+}
+
 // Sorts the entries by time, and fails if two of them overlap.
 fn in_order<T: Copy>(entries: [Numbered<T>], kind: Str, time_of: fn(T) -> Span) -> List<T> {
   sorted = entries.sorted_by(entry => time_of(entry.item).start)
@@ -265,6 +287,7 @@ pub fn parse(text: [u8]) -> Plan {
     fail Mistake { line: none, message: "the plan has no stores" }
   }
 
+  draft.check_least_sizes()
   Plan {
     instruments: draft.stores.map((name, each) => {
       observations = in_order(each.observations, "observation", item => item.time)
@@ -272,6 +295,7 @@ pub fn parse(text: [u8]) -> Plan {
       Instrument { name, mode: each.mode, packet_size: each.packet_size, schedule }
     }),
     sizes: draft.stores.map((_, each) => Int(each.size)),
+    least_sizes: draft.stores.map((_, each) => Int(each.least_size)),
     contacts: in_order(draft.contacts, "contact", item => item.time),
     fades: merge_overlaps(draft.fades),
   }

@@ -87,6 +87,39 @@ test "mistakes in a store" {
   expect complaint("observe b at 0s for 1s rate 1bps") == "2: no store named `b` comes before this"
 }
 
+test "a store's least size is its `least` or one packet, whichever is more" {
+  expect parse(sample).least_sizes == [1000, 100]
+  (least, bytes) = each(("1B", 100), ("100B", 100), ("101B", 101), ("3KiB", 3072))
+  plan = parse(sample.replace("radar protected", "radar least {least} protected"))
+  expect plan == Plan { ..parse(sample), least_sizes: [1000, bytes] }
+}
+
+test "mistakes in a store's `least`" {
+  store = "store b size 1kB packet 100B protected"
+  expect complaint("{store} least 0B") == "2: `least` can't be zero"
+  expect complaint("{store} least 1kB least 1kB") == "2: `least` is given twice"
+  expect complaint("{store} least 0.5B")
+    == "2: `least` needs a size in whole bytes, such as 512B, 1.5GB or 64MiB, and not `0.5B`"
+}
+
+test "the least sizes have to fit in the memory of all the stores, with a packet for each" {
+  store = "store b size 1kB packet 100B protected"
+  expect complaint("{store} least 1900B") == "accepted"
+  expect complaint("{store} least 1901B")
+    == "0: the stores' least sizes add up to 2.001kB, but the memory is only 2kB"
+
+  later = "store c size 1kB packet 100B protected least 1B"
+  expect complaint("{store} least 2800B\n{later}") == "accepted"
+  expect complaint("{store} least 2801B\n{later}")
+    == "0: the stores' least sizes add up to 3.001kB, but the memory is only 3kB"
+}
+
+test "the largest least sizes are added up exactly" {
+  lines = List.filled_by(2046, i => "store s{i} size 1kB packet 1kB protected least 1000000TB")
+  expect complaint(lines.join("\n"))
+    == "0: the stores' least sizes add up to 2046000000000000000100B, but the memory is only 2.047MB"
+}
+
 test "`no-uplink` isn't taken for a station's name" {
   expect complaint("contact no-uplink at 30s for 10s rate 8kbps")
     == "2: the station's name is missing"
@@ -95,6 +128,7 @@ test "`no-uplink` isn't taken for a station's name" {
 test "a line that lacks a word is refused, whichever field comes first" {
   lines: List<(Text, List<Text>)> = [
     ("store b", ["size 1MB", "packet 1kB", each("protected", "overwrite")]),
+    ("store b", ["size 1MB", "packet 1kB", "least 2kB", "protected"]),
     ("observe a", ["at 0s", "for 1s", "rate 1bps", "every 2s", "times 2"]),
     ("contact x", ["at 0s", "for 1s", "rate 1bps", "every 2s", "times 2", "no-uplink"]),
     ("contact x", ["at 0s", "for 1s", "rate 1bps", "reports 1s", "delay 2s"]),
