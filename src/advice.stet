@@ -114,7 +114,30 @@ fn Trial.needs_finer_than(self, grain: Int) -> Bool {
   false
 }
 
-// Gives each store room for one packet, and shares the rest in proportion to the trial's peaks.
+// Brings each size up to its floor, and takes that room from the others, roughly in proportion to
+// what they have above theirs. Returns none if they don't have enough.
+fn raised_to(floors: [Int], sizes: [Int], grain: Int) -> List<Int>? {
+  if floors.sum() > sizes.sum() { return none }
+
+  var raised = List.filled_by(sizes.size, index => max(sizes[index], floors[index]))
+  var owed = raised.sum() - sizes.sum(), spare = raised.sum() - floors.sum()
+  for index, floor in floors {
+    if owed == 0 { break }
+    own = raised[index] - floor
+    share = Int(i128(owed) * own / spare).round_up(grain)
+    spare -= own
+
+    // This store has to give whatever the later ones can't.
+    taken = share.clamp(owed - spare, min(own, owed))
+    raised[index] -= taken
+    owed -= taken
+  }
+
+  raised
+}
+
+// Gives each store room for one packet, and shares the rest in proportion to the trial's peaks, as
+// far as the least sizes allow.
 fn in_proportion_to_peaks(plan: Plan, trial: Trial) -> List<Int>? {
   claim if result is some(division) { division.sum() == plan.sizes.sum() }
 
@@ -130,16 +153,17 @@ fn in_proportion_to_peaks(plan: Plan, trial: Trial) -> List<Int>? {
 
   left_over = plan.memory() - sizes.sum()
   sizes[try sizes.find_max_by(size => size)] += left_over
-  sizes
+  raised_to(plan.least_sizes, sizes, grain)
 }
 
-// Gives each store just what it held at the trial's peak, and the rest to the largest.
+// Gives each store just its least size or what it held at the trial's peak, and the rest to the
+// largest.
 fn fitted_to_peaks(plan: Plan, trial: Trial) -> List<Int>? {
   claim if result is some(division) { division.sum() == plan.sizes.sum() }
 
   sizes = List.filled_by(
     trial.stores.size,
-    index => max(trial.stores[index].peak_size, plan.instruments[index].packet_size),
+    index => max(trial.stores[index].peak_size, plan.least_sizes[index]),
   )
   spare = plan.memory() - sizes.sum()
   if spare < 0 { return none }
@@ -152,6 +176,13 @@ fn resized(sizes: [Int], index: Int, change: Int) -> List<Int> {
   var changed = copy sizes
   changed[index] += change
   changed
+}
+
+// The search starts from the plan's own sizes, with each store brought up to its least.
+fn first_trial(plan: Plan, current: Trial) -> Trial {
+  sizes = raised_to(plan.least_sizes, plan.sizes, grain_of(plan.memory()))
+    else panic("a plan's least sizes fit in its memory")
+  if sizes == current.sizes { current } else { Trial.run(plan, sizes) }
 }
 
 const proportional_rounds = 4
@@ -187,7 +218,7 @@ fn Search.try_proportions(edit self, first: Trial) {
 fn Search.shortlist(self, change: Int) -> List<Int> {
   able = List
     .filled_by(@best.sizes.size, index => index)
-    .filter(index => @best.sizes[index] + change >= @plan.instruments[index].packet_size)
+    .filter(index => @best.sizes[index] + change >= @plan.least_sizes[index])
   if able.size <= shortlist_size { return able }
 
   var ranked = parallel.map(able, index => {
@@ -199,14 +230,14 @@ fn Search.shortlist(self, change: Int) -> List<Int> {
 }
 
 // Moves at least this many bytes, and enough to complete the receiver's last slot, since part of
-// one holds nothing. Returns none if the donor would have no room for a packet.
+// one holds nothing. Returns none if the donor would be left with less than its least size.
 fn Search.after_move(self, donor: Int, receiver: Int, bytes: Int, grain: Int) -> List<Int>? {
   claim if result is some(sizes) { sizes.sum() == @plan.sizes.sum() }
 
   size = @best.sizes[receiver]
   in_whole_slots = (size + bytes).round_up(@plan.instruments[receiver].packet_size)
   moved = (in_whole_slots - size).round_up(grain)
-  if @best.sizes[donor] - moved < @plan.instruments[donor].packet_size { return none }
+  if @best.sizes[donor] - moved < @plan.least_sizes[donor] { return none }
   resized(resized(@best.sizes, donor, -moved), receiver, moved)
 }
 
@@ -254,7 +285,7 @@ pub fn suggest(plan: Plan, current: Trial) -> Trial? {
   }
 
   if plan.sizes.size == 1 { return none }
-  var search = Search { plan, current, best: current }
+  var search = Search { plan, current, best: first_trial(plan, current) }
 
   // What each store needs when it has the whole memory to itself.
   roomy = Trial.run(plan, List.filled(plan.sizes.size, plan.memory()))
@@ -272,7 +303,9 @@ pub fn suggest(plan: Plan, current: Trial) -> Trial? {
     _ = search.consider(Trial.run(plan, sizes))
   }
 
+  // Bringing a store up to its least size may have cost more than the search could win back.
   best = search.best
+  if search.score(best).extra_protected_loss > 0 { return none }
   if (best.lost(), best.peak_percent()) < (current.lost(), current.peak_percent()) {
     best
   } else {

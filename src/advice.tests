@@ -99,8 +99,42 @@ test "there's nothing to suggest for one store, or for stores with no data" {
   ) is none
 }
 
+test "a store isn't brought up to its least if that does no better" {
+  // With half its room, b would lose data, have a higher peak, or have the peak that a has now.
+  packets = each(8, 5, 2)
+  expect suggestion_for("""
+    store a size 10kB packet 1kB overwrite least 15kB
+    store b size 10kB packet 1kB overwrite
+    observe a at 0s for 4s rate 8kbps
+    observe b at 0s for {packets}s rate 8kbps
+    """)
+    is none
+}
+
+test "a store isn't brought up to its least at a protected store's cost" {
+  mode = each("overwrite", "protected")
+  suggestion = suggestion_for("""
+    store a size 10kB packet 1kB overwrite least 15kB
+    store b size 10kB packet 1kB {mode}
+    observe a at 0s for 15s rate 8kbps
+    observe b at 0s for 6s rate 8kbps
+    """)
+  expect suggestion.map(trial => trial.lost()) == if mode == "overwrite" { 1000 } else { none }
+}
+
+test "a `least` of a packet or less doesn't change the suggestion" (seed: u64) {
+  var world = worlds.random_world_with_news(seed), rng = random.new(seed)
+  without = suggestion_for(world.plan_text())
+  for edit device in world.devices { device.least = 1 + rng.below(device.packet_size) }
+  expect suggestion_for(world.plan_text()) == without
+}
+
 test "a suggestion that's copied into the plan does what it says, and does no harm" (seed: u64) {
-  var world = each(worlds.random_world(seed), worlds.random_world_with_news(seed))
+  var world = each(
+    worlds.random_world(seed),
+    worlds.random_world_with_news(seed),
+    worlds.random_world_with_promises(seed),
+  )
   plan = plan_file.parse(world.plan_text())
   before = simulation.run(plan, plan.sizes, :packets)
   suggestion = suggest(plan, Trial.of(plan, plan.sizes, before)) else return
@@ -112,6 +146,7 @@ test "a suggestion that's copied into the plan does what it says, and does no ha
   expect Trial.of(new_plan, new_plan.sizes, after) == suggestion
   expect (after.lost_bytes(), fullest(after)) < (before.lost_bytes(), fullest(before))
   for index, device in world.devices {
+    if device.least is some(least) { expect device.size >= least }
     if device.is_protected {
       expect after.stores[index].store.refused.total <= before.stores[index].store.refused.total
     }

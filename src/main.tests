@@ -309,3 +309,134 @@ test "a mistake in the least sizes exits with 2, even with no advice" with scena
       == CommandResult { exit_code: 2, stderr: "recorder: line 2: `least` can't be zero\n" }
   })
 }
+
+// Expects the same report with and without the advice that follows it.
+fn expect_advice(plan: Str, printed: Str, advised: Str, exit_code: u8) {
+  expect_report(plan, printed, exit_code)
+  for quick in ["", "--quick "] {
+    expect run_command("{quick}-", input: plan)
+      == CommandResult { exit_code, stdout: "{printed}\n\n{advised}\n" }
+  }
+}
+
+test "a store shrinks as far as its `least`, and not at all if that's its size" with scenarios {
+  printed = """
+    Contacts
+    start     station  carried      store   new  repeats  missed  fill before  after
+    00:00:20  G        600B of 1kB  cam    500B        -       -         100%     0%
+                                    ais    100B        -       -          20%     0%
+
+    Stores, with their packets at 00:00:30
+    store  mode       size  peak fill  last fill  produced  confirmed  stored  overwritten  refused
+    cam    overwrite  500B       100%         0%         9          5       0            4        0
+    ais    overwrite  500B        20%         0%         1          1       0            0        0
+
+    Lost: 400B
+    store  cause        packets  size  observed from        to
+    cam    overwritten  0-3      400B       00:00:00  00:00:04
+    """
+  advised = """
+    A better division of the 1kB saves 200B, and still loses 200B
+    store  size now  suggested  peak now  suggested  lost now  suggested
+    cam        500B       700B      100%       100%      400B       200B
+    ais        500B       300B       20%        33%        0B         0B
+    """
+  nothing = "No better division of the 1kB was found."
+  with_tool(() => {
+    expect_advice(tracker_plan("", "least 300B"), printed, advised, exit_code: 1)
+    expect_advice(tracker_plan("", "least 500B"), printed, nothing, exit_code: 1)
+  })
+}
+
+test "a `least` also holds when the advice only lowers a peak" with scenarios {
+  plan = tracker_plan("", "least 400B", packets: 4)
+  printed = """
+    Contacts
+    start     station  carried      store   new  repeats  missed  fill before  after
+    00:00:20  G        500B of 1kB  cam    400B        -       -          80%     0%
+                                    ais    100B        -       -          20%     0%
+
+    Stores, with their packets at 00:00:30
+    store  mode       size  peak fill  last fill  produced  confirmed  stored  overwritten  refused
+    cam    overwrite  500B        80%         0%         4          4       0            0        0
+    ais    overwrite  500B        20%         0%         1          1       0            0        0
+
+    Nothing is lost.
+    """
+  advised = """
+    A better division of the 1kB lowers the highest peak from 80% to 66%
+    store  size now  suggested  peak now  suggested  lost now  suggested
+    cam        500B       600B       80%        66%        0B         0B
+    ais        500B       400B       20%        25%        0B         0B
+    """
+  with_tool(() => expect_advice(plan, printed, advised, exit_code: 0))
+}
+
+test "a store runs at its size, and only the advice brings it up to its `least`" with scenarios {
+  plan = """
+    store cam size 300B least 600B packet 100B overwrite
+    store ais size 700B packet 100B overwrite
+    observe cam at 0s for 4s rate 800bps
+    observe ais at 0s for 4s rate 800bps
+    contact G at 20s for 10s rate 800bps
+    """
+  printed = """
+    Contacts
+    start     station  carried      store   new  repeats  missed  fill before  after
+    00:00:20  G        700B of 1kB  cam    300B        -       -         100%     0%
+                                    ais    400B        -       -          57%     0%
+
+    Stores, with their packets at 00:00:30
+    store  mode       size  peak fill  last fill  produced  confirmed  stored  overwritten  refused
+    cam    overwrite  300B       100%         0%         4          3       0            1        0
+    ais    overwrite  700B        57%         0%         4          4       0            0        0
+
+    Lost: 100B
+    store  cause        packets  size  observed from        to
+    cam    overwritten  0-0      100B       00:00:00  00:00:01
+    """
+  advised = """
+    A better division of the 1kB loses nothing
+    store  size now  suggested  peak now  suggested  lost now  suggested
+    cam        300B       600B      100%        66%      100B         0B
+    ais        700B       400B       57%       100%        0B         0B
+    """
+  with_tool(() => expect_advice(plan, printed, advised, exit_code: 1))
+}
+
+test "least sizes can take exactly the memory, and needn't be whole packets" with scenarios {
+  plan = """
+    store sar size 512B packet 128B protected least 1KiB
+    store ais size 700B packet 100B overwrite least 333B
+    store hk size 195B packet 50B overwrite least 20B
+    observe sar at 0s for 7s rate 1024bps
+    observe ais at 0s for 2s rate 800bps
+    observe hk at 0s for 1s rate 400bps
+    contact G at 10s for 10s rate 2kbps reports 2s delay 1s
+    """
+  printed = """
+    Contacts
+    start     station  carried        store   new  repeats  missed  fill before  after
+    00:00:10  G        762B of 2.5kB  sar    512B        -       -         100%     0%
+                                      ais    200B        -       -          28%     0%
+                                      hk      50B        -       -          33%     0%
+
+    Stores, with their packets at 00:00:20
+    store  mode       size  peak fill  last fill  produced  confirmed  stored  overwritten  refused
+    sar    protected  512B       100%         0%         7          4       0            0        3
+    ais    overwrite  700B        28%         0%         2          2       0            0        0
+    hk     overwrite  195B        33%         0%         1          1       0            0        0
+
+    Lost: 384B
+    store  cause    packets  size  observed from        to
+    sar    refused  4-6      384B       00:00:04  00:00:07
+    """
+  advised = """
+    A better division of the 1.407kB loses nothing
+    store  size now  suggested  peak now  suggested  lost now  suggested
+    sar        512B       1KiB      100%        87%      384B         0B
+    ais        700B       333B       28%        66%        0B         0B
+    hk         195B        50B       33%       100%        0B         0B
+    """
+  with_tool(() => expect_advice(plan, printed, advised, exit_code: 1))
+}

@@ -10,7 +10,14 @@ pub data Window {
   reports: Int? = none,
 }
 
-pub data Device { size: Int, packet_size: Int, is_protected: Bool, windows: List<Window> }
+pub data Device {
+  size: Int,
+  packet_size: Int,
+  is_protected: Bool,
+  windows: List<Window>,
+  least: Int? = none,
+}
+
 pub data World { devices: List<Device>, contacts: List<Window>, fades: List<Window> }
 
 fn random_windows(edit rng: random.Rng, max_rate: Int) -> List<Window> {
@@ -58,13 +65,31 @@ pub fn random_world_with_news(seed: u64) -> World {
   world
 }
 
+// A world with news, in which most stores have a `least`. It may be below a packet or above the
+// store's size, and together they may take all of the memory.
+pub fn random_world_with_promises(seed: u64) -> World {
+  var world = random_world_with_news(seed), rng = random.new(seed +% 1)
+  var free = world.devices.sum(device => device.size - device.packet_size)
+  for edit device in world.devices {
+    if rng.below(4) == 0 { continue }
+    wanted = if rng.below(4) == 0 { device.size } else { 1 + rng.below(device.size * 3 / 2) }
+    least = min(wanted, device.packet_size + free)
+    device.least = least
+    free -= max(least - device.packet_size, 0)
+  }
+
+  world
+}
+
 fn Window.times(self) -> Text { "at {@start}s for {@end - @start}s" }
 
 pub fn World.plan_text(self) -> Text {
   var text = ""
   for index, device in @devices {
     mode = if device.is_protected { "protected" } else { "overwrite" }
-    text.add("store s{index} size {device.size}B packet {device.packet_size}B {mode}\n")
+    text.add("store s{index} size {device.size}B packet {device.packet_size}B {mode}")
+    if device.least is some(least) { text.add(" least {least}B") }
+    text.add("\n")
     for window in device.windows {
       text.add("observe s{index} {window.times()} rate {window.rate}bps\n")
     }
