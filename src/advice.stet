@@ -141,7 +141,7 @@ fn raised_to(floors: [Int], sizes: [Int], grain: Int) -> List<Int>? {
 fn in_proportion_to_peaks(plan: Plan, trial: Trial) -> List<Int>? {
   claim if result is some(division) { division.sum() == plan.sizes.sum() }
 
-  grain = grain_of(plan.memory())
+  grain = grain_of(plan.unpromised_memory())
   var sizes = plan.instruments.map(each => Int(each.packet_size).round_up(grain))
   spare = plan.memory() - sizes.sum()
   all_peaks = trial.stores.sum(store => store.peak_size)
@@ -180,7 +180,7 @@ fn resized(sizes: [Int], index: Int, change: Int) -> List<Int> {
 
 // The search starts from the plan's own sizes, with each store brought up to its least.
 fn first_trial(plan: Plan, current: Trial) -> Trial {
-  sizes = raised_to(plan.least_sizes, plan.sizes, grain_of(plan.memory()))
+  sizes = raised_to(plan.least_sizes, plan.sizes, grain_of(plan.unpromised_memory()))
     else panic("a plan's least sizes fit in its memory")
   if sizes == current.sizes { current } else { Trial.run(plan, sizes) }
 }
@@ -291,8 +291,8 @@ pub fn suggest(plan: Plan, current: Trial) -> Trial? {
   roomy = Trial.run(plan, List.filled(plan.sizes.size, plan.memory()))
   search.try_proportions(roomy)
 
-  var grain = grain_of(plan.memory())
-  search.try_halving_moves(plan.memory() / 2, grain)
+  var grain = grain_of(plan.unpromised_memory())
+  search.try_halving_moves(plan.unpromised_memory() / 2, grain)
   while search.best.needs_finer_than(grain) {
     search.try_halving_moves(grain - 1, grain / 10)
     grain /= 10

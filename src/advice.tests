@@ -122,6 +122,17 @@ test "a store isn't brought up to its least at a protected store's cost" {
   expect suggestion.map(trial => trial.lost()) == if mode == "overwrite" { 1000 } else { none }
 }
 
+test "it evens out the peaks of small stores, beside a huge one that can't shrink" {
+  suggestion = suggestion_for("""
+    store camera size 256GB packet 4kB overwrite least 256GB
+    store a size 500kB packet 1kB overwrite
+    store b size 500kB packet 1kB overwrite
+    observe a at 0s for 100s rate 8kbps
+    observe b at 0s for 400s rate 8kbps
+    """)
+  expect suggestion.map(trial => trial.peak_percent()) == 50
+}
+
 test "a `least` of a packet or less doesn't change the suggestion" (seed: u64) {
   var world = worlds.random_world_with_news(seed), rng = random.new(seed)
   without = suggestion_for(world.plan_text())

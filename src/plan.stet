@@ -24,6 +24,11 @@ pub data Plan {
 
 pub fn Plan.memory(self) -> Int { @sizes.sum() }
 
+// The memory, less the room that each store has been promised beyond its first packet.
+pub fn Plan.unpromised_memory(self) -> Int {
+  @memory() - @least_sizes.sum() + @instruments.sum(each => Int(each.packet_size))
+}
+
 // How much of the computer's memory the stores take in a run with real packets.
 pub fn Plan.ring_bytes(self) -> Int {
   var total = 0
