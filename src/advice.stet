@@ -214,31 +214,42 @@ fn Search.try_proportions(edit self, first: Trial) {
   }
 }
 
+// The change of size, or none if the store can't spare that much. A `least` needn't be round, so a
+// store that would go past one stops at it.
+fn Search.allowed_change(self, index: Int, change: Int) -> Int? {
+  least = @plan.least_sizes[index]
+  spare = @best.sizes[index] - least
+  if -change <= spare { return change }
+
+  has_promise = least > @plan.instruments[index].packet_size
+  if has_promise and spare > 0 { -spare } else { none }
+}
+
 // The few stores for which this change of size, on its own, turns out best.
 fn Search.shortlist(self, change: Int) -> List<Int> {
   able = List
     .filled_by(@best.sizes.size, index => index)
-    .filter(index => @best.sizes[index] + change >= @plan.least_sizes[index])
-  if able.size <= shortlist_size { return able }
+    .filter_map(index => (index, try @allowed_change(index, change)))
+  if able.size <= shortlist_size { return able.map(((index, _)) => index) }
 
-  var ranked = parallel.map(able, index => {
-    (@score(Trial.run(@plan, resized(@best.sizes, index, change))), index)
+  var ranked = parallel.map(able, ((index, allowed)) => {
+    (@score(Trial.run(@plan, resized(@best.sizes, index, allowed))), index)
   })
 
   ranked.sort()
   ranked.first_items(shortlist_size).map(((_, index)) => index)
 }
 
-// Moves at least this many bytes, and enough to complete the receiver's last slot, since part of
+// Moves about this many bytes, and enough to complete the receiver's last slot, since part of
 // one holds nothing. Returns none if the donor would be left with less than its least size.
 fn Search.after_move(self, donor: Int, receiver: Int, bytes: Int, grain: Int) -> List<Int>? {
   claim if result is some(sizes) { sizes.sum() == @plan.sizes.sum() }
 
   size = @best.sizes[receiver]
   in_whole_slots = (size + bytes).round_up(@plan.instruments[receiver].packet_size)
-  moved = (in_whole_slots - size).round_up(grain)
-  if @best.sizes[donor] - moved < @plan.least_sizes[donor] { return none }
-  resized(resized(@best.sizes, donor, -moved), receiver, moved)
+  wanted = (in_whole_slots - size).round_up(grain)
+  change = try @allowed_change(donor, -wanted)
+  resized(resized(@best.sizes, donor, change), receiver, -change)
 }
 
 // Tries moving about this many bytes from one store to another, and returns whether that helped.

@@ -133,6 +133,18 @@ test "it evens out the peaks of small stores, beside a huge one that can't shrin
   expect suggestion.map(trial => trial.peak_percent()) == 50
 }
 
+// The radar can't shrink, since it would refuse more, so only the tracker has room to give.
+test "a store goes down to just its least, however little that frees" {
+  suggestion = suggestion_for("""
+    store camera size 900MB packet 4kB overwrite
+    store radar size 400MB packet 2kB protected
+    store tracker size 269MB packet 256B overwrite least 256MiB
+    observe camera at 0s for 3h rate 8Mbps
+    observe radar at 0s for 400s rate 8Mbps
+    """)
+  expect suggestion?.sizes == [900_564_544, 400_000_000, 256 << 20]
+}
+
 test "a `least` of a packet or less doesn't change the suggestion" (seed: u64) {
   var world = worlds.random_world_with_news(seed), rng = random.new(seed)
   without = suggestion_for(world.plan_text())
