@@ -156,15 +156,19 @@ fn in_proportion_to_peaks(plan: Plan, trial: Trial) -> List<Int>? {
   raised_to(plan.least_sizes, sizes, grain)
 }
 
-// Gives each store just its least size or what it held at the trial's peak, and the rest to the
-// largest.
-fn fitted_to_peaks(plan: Plan, trial: Trial) -> List<Int>? {
-  claim if result is some(division) { division.sum() == plan.sizes.sum() }
-
-  sizes = List.filled_by(
+// What each store held at the trial's peak, or its least size if that's more.
+fn room_for_peaks(plan: Plan, trial: Trial) -> List<Int> {
+  List.filled_by(
     trial.stores.size,
     index => max(trial.stores[index].peak_size, plan.least_sizes[index]),
   )
+}
+
+// Gives each store just the room for its peak, and the rest to the largest.
+fn fitted_to_peaks(plan: Plan, trial: Trial) -> List<Int>? {
+  claim if result is some(division) { division.sum() == plan.sizes.sum() }
+
+  sizes = room_for_peaks(plan, trial)
   spare = plan.memory() - sizes.sum()
   if spare < 0 { return none }
   resized(sizes, try sizes.find_max_by(size => size), spare)
@@ -178,9 +182,22 @@ fn resized(sizes: [Int], index: Int, change: Int) -> List<Int> {
   changed
 }
 
-// The search starts from the plan's own sizes, with each store brought up to its least.
+// The search starts from the plan's own sizes, with each store brought up to its least. If it can,
+// it takes only room that's never filled, or else none that a protected store fills.
 fn first_trial(plan: Plan, current: Trial) -> Trial {
-  sizes = raised_to(plan.least_sizes, plan.sizes, grain_of(plan.unpromised_memory()))
+  all_keep = room_for_peaks(plan, current)
+  protected_keep = List.filled_by(all_keep.size, index => {
+    if plan.instruments[index].mode is :protected {
+      all_keep[index]
+    } else {
+      plan.least_sizes[index]
+    }
+  })
+
+  grain = grain_of(plan.unpromised_memory())
+  sizes = raised_to(all_keep, plan.sizes, grain)
+    else raised_to(protected_keep, plan.sizes, grain)
+    else raised_to(plan.least_sizes, plan.sizes, grain)
     else panic("a plan's least sizes fit in its memory")
   if sizes == current.sizes { current } else { Trial.run(plan, sizes) }
 }

@@ -92,6 +92,24 @@ test "it finds a division that's known to lose nothing, whatever the stores' siz
   expect (suggest(plan, current) else current).lost() == 0
 }
 
+// Every store is protected, and some refuse packets, but the second has just the room to spare that
+// the first has been promised.
+test "it finds a better division that's known to keep a promise" (seed: u64) {
+  var rng = random.new(seed), devices = List<Device>()
+  for index in 0..3 + rng.below(4) {
+    packet_size = 18 + rng.below(4000)
+    size = (2 + rng.below(10.pow(rng.below(8)))) * packet_size
+    made = if index == 0 or (index > 1 and rng.below(2) == 0) { size * 2 } else { size }
+    windows: List<Window> = [Window { start: 0, end: 1, rate: made * 8 }]
+    devices.push(Device { size, packet_size, is_protected: true, windows })
+  }
+
+  extra = devices[0].packet_size + rng.below(devices[0].size)
+  devices[0].least = devices[0].size + extra
+  devices[1].size += extra
+  expect suggestion_for(World { devices, contacts: [], fades: [] }.plan_text()) is not none
+}
+
 test "there's nothing to suggest for one store, or for stores with no data" {
   expect suggestion_for("store a size 1kB packet 1kB protected") is none
   expect suggestion_for(
@@ -143,6 +161,23 @@ test "a store goes down to just its least, however little that frees" {
     observe radar at 0s for 400s rate 8Mbps
     """)
   expect suggestion?.sizes == [900_564_544, 400_000_000, 256 << 20]
+}
+
+// The radar already refuses packets, so it can't give up a single slot.
+test "a promise is kept from the one store that can pay for it" {
+  (mode, seconds) = each(("protected", 100), ("overwrite", 300))
+  suggestion = suggestion_for("""
+    store camera size 100MB packet 4kB overwrite least 300MB
+    store radar size 400MB packet 2kB protected
+    store health size 2230B packet 1115B protected
+    store sounder size 300MB packet 1kB {mode} least 100MB
+    observe camera at 0s for 300s rate 8Mbps every 2h times 2
+    observe radar at 0s for 1h rate 8Mbps
+    observe health at 0s for 2s rate 8920bps
+    observe sounder at 0s for {seconds}s rate 8Mbps
+    contact Kiruna at 1h for 1m rate 1Gbps
+    """)
+  expect suggestion?.sizes == [300_000_000, 400_000_000, 2230, 100_000_000]
 }
 
 test "a `least` of a packet or less doesn't change the suggestion" (seed: u64) {
