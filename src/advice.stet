@@ -46,6 +46,11 @@ spec fn Trial.is_division_of(self, plan: Plan) -> Bool {
     and Trial.run(plan, @sizes) == self
 }
 
+// Whether there's a size for each of these floors, and none is below its own.
+spec fn are_at_least(sizes: [Int], floors: [Int]) -> Bool {
+  every i, floor in floors { i < sizes.size and sizes[i] >= floor }
+}
+
 // Whether no protected store loses more than it does now.
 spec fn Trial.spares_protected(self, plan: Plan, current: Trial) -> Bool {
   every i, instrument in plan.instruments {
@@ -117,11 +122,20 @@ fn Trial.needs_finer_than(self, grain: Int) -> Bool {
 // Brings each size up to its floor, and takes that room from the others, roughly in proportion to
 // what they have above theirs. Returns none if they don't have enough.
 fn raised_to(floors: [Int], sizes: [Int], grain: Int) -> List<Int>? {
+  require floors.size == sizes.size
+  claim (result is none) == (floors.sum() > sizes.sum())
+  claim if result is some(division) {
+    division.sum() == sizes.sum() and are_at_least(division, floors)
+  }
+
   if floors.sum() > sizes.sum() { return none }
 
   var raised = List.filled_by(sizes.size, index => max(sizes[index], floors[index]))
   var owed = raised.sum() - sizes.sum(), spare = raised.sum() - floors.sum()
   for index, floor in floors {
+    invariant raised.sum() == sizes.sum() + owed and are_at_least(raised, floors)
+    invariant 0 <= owed <= spare and spare == raised[index..].sum() - floors[index..].sum()
+
     if owed == 0 { break }
     own = raised[index] - floor
     share = Int(i128(owed) * own / spare).round_up(grain)
@@ -140,6 +154,7 @@ fn raised_to(floors: [Int], sizes: [Int], grain: Int) -> List<Int>? {
 // far as the least sizes allow.
 fn in_proportion_to_peaks(plan: Plan, trial: Trial) -> List<Int>? {
   claim if result is some(division) { division.sum() == plan.sizes.sum() }
+  claim if result is some(division) { are_at_least(division, plan.least_sizes) }
 
   grain = grain_of(plan.unpromised_memory())
   var sizes = plan.instruments.map(each => Int(each.packet_size).round_up(grain))
@@ -159,7 +174,7 @@ fn in_proportion_to_peaks(plan: Plan, trial: Trial) -> List<Int>? {
 // What each store held at the trial's peak, or its least size if that's more.
 fn room_for_peaks(plan: Plan, trial: Trial) -> List<Int> {
   List.filled_by(
-    trial.stores.size,
+    plan.least_sizes.size,
     index => max(trial.stores[index].peak_size, plan.least_sizes[index]),
   )
 }
@@ -167,6 +182,7 @@ fn room_for_peaks(plan: Plan, trial: Trial) -> List<Int> {
 // Gives each store just the room for its peak, and the rest to the largest.
 fn fitted_to_peaks(plan: Plan, trial: Trial) -> List<Int>? {
   claim if result is some(division) { division.sum() == plan.sizes.sum() }
+  claim if result is some(division) { are_at_least(division, plan.least_sizes) }
 
   sizes = room_for_peaks(plan, trial)
   spare = plan.memory() - sizes.sum()
@@ -185,6 +201,9 @@ fn resized(sizes: [Int], index: Int, change: Int) -> List<Int> {
 // The search starts from the plan's own sizes, with each store brought up to its least. If it can,
 // it takes only room that's never filled, or else none that a protected store fills.
 fn first_trial(plan: Plan, current: Trial) -> Trial {
+  claim result == current or result.is_division_of(plan)
+  claim are_at_least(result.sizes, plan.least_sizes)
+
   all_keep = room_for_peaks(plan, current)
   protected_keep = List.filled_by(all_keep.size, index => {
     if plan.instruments[index].mode is :protected {
@@ -207,15 +226,18 @@ const shortlist_size = 3
 const max_moves_of_a_size = 8
 
 type Search { plan: read Plan, current: read Trial, best: Trial }
-  claim @best == @current
-    or (@best.is_division_of(@plan) and @best.spares_protected(@plan, @current))
+  claim @best == @current or @best.is_division_of(@plan)
+  claim are_at_least(@best.sizes, @plan.least_sizes)
   claim @best.sizes.sum() == @plan.sizes.sum()
 
 fn Search.score(self, trial: Trial) -> Score { score(@plan, @current, trial) }
 
 // Returns whether the trial is the best so far.
 fn Search.consider(edit self, trial: Trial) -> Bool {
-  proved require trial.is_division_of(@plan)
+  proved require trial.is_division_of(@plan) and are_at_least(trial.sizes, @plan.least_sizes)
+
+  // Once the best division spares the protected stores, so does every later one.
+  claim if (old @best).spares_protected(@plan, @current) { @best.spares_protected(@plan, @current) }
 
   is_better = @score(trial) < @score(@best)
   if is_better { @best = trial }
@@ -257,10 +279,12 @@ fn Search.shortlist(self, change: Int) -> List<Int> {
   ranked.first_items(shortlist_size).map(((_, index)) => index)
 }
 
-// Moves about this many bytes, and enough to complete the receiver's last slot, since part of
-// one holds nothing. Returns none if the donor would be left with less than its least size.
+// Moves about this many bytes, and enough to complete the receiver's last slot, since part of one
+// holds nothing. If the donor can't spare that much, it moves less or returns none.
 fn Search.after_move(self, donor: Int, receiver: Int, bytes: Int, grain: Int) -> List<Int>? {
+  require bytes > 0
   claim if result is some(sizes) { sizes.sum() == @plan.sizes.sum() }
+  claim if result is some(sizes) { are_at_least(sizes, @plan.least_sizes) }
 
   size = @best.sizes[receiver]
   in_whole_slots = (size + bytes).round_up(@plan.instruments[receiver].packet_size)
@@ -310,6 +334,13 @@ pub fn suggest(plan: Plan, current: Trial) -> Trial? {
   require current.sizes == plan.sizes
   claim if result is some(better) {
     better.is_division_of(plan) and better.beats(current) and better.spares_protected(plan, current)
+  }
+
+  claim if result is some(better) { are_at_least(better.sizes, plan.least_sizes) }
+
+  // No instrument is left unable to record, whatever the others have been promised.
+  claim if result is some(better) {
+    every i, instrument in plan.instruments { better.sizes[i] >= instrument.packet_size }
   }
 
   if plan.sizes.size == 1 { return none }
