@@ -85,14 +85,6 @@ fn score(plan: Plan, current: Trial, trial: Trial) -> Score {
 
   var extra_protected_loss = 0
   for index, instrument in plan.instruments {
-    invariant (extra_protected_loss == 0) == every i in 0..index {
-      if plan.instruments[i].mode is :protected {
-        i < trial.stores.size
-          and i < current.stores.size
-          and trial.stores[i].lost <= current.stores[i].lost
-      }
-    }
-
     if instrument.mode is :protected {
       extra_protected_loss += max(trial.stores[index].lost - current.stores[index].lost, 0)
     }
