@@ -72,6 +72,14 @@ health     200MB       36MB       10%        61%        0B         0B
 
 Any line but `store` repeats if you add `every TIME times N`. Times are whole seconds from the plan's start, as in `0s`, `95m` or `1d2h30m`. Sizes are in B, kB, MB, GB, TB or KiB to TiB, and rates in bps, kbps, Mbps or Gbps. Contacts can't overlap, and nor can one instrument's observations. The fixed memory is the sum of the stores' sizes.
 
+A `store` line can also have `least SIZE`, in any order among its other fields:
+
+    store ais size 300MB packet 256B overwrite least 250MB
+
+A suggested division gives that store at least this size, and every store at least one packet. The plan itself still runs with `size`. `least` can't be `0B`, and the stores' least sizes can't add up to more than the memory.
+
+If `least` is more than `size`, a suggestion takes the room from the other stores. It still has to do better than the plan's own sizes, without a protected store losing more. So "No better division" doesn't mean that each store already has its `least`.
+
 A `contact` line can also have these, in any order among its other fields:
 
 | Field | Meaning |
@@ -95,7 +103,7 @@ The proofs begin with a plan that has been read, and end with the numbers that t
 3. **The account.** At the end of a run, each store has been offered every packet that its instrument's observations make, and that many are confirmed, still stored, overwritten or refused. The overwritten and refused ranges name exactly the packets that were.
 4. **Confirmation.** A store confirms just the packets that it sent and that weren't missed. Without `--quick`, each of them goes through the ground's check first. Which packets a fade damages is only tested.
 5. **The link.** In every second of a contact, the link goes to a store that overflows no later than any other that can send. The overflow time is the first second at which the schedule would make the backlog larger than the store. The link is left idle only if no store has a new or requested packet that was ready at the start of that second, and would end within the contact. The order of stores that tie is only tested.
-6. **Advice.** A suggested division adds up to the same memory, and its figures come from simulating it. Against the figures for the plan's own sizes, it loses less, or as little with a lower highest peak, and no protected store loses more. That a suggestion is found at all is only tested, on plans that are built from a division that loses nothing. The search is local, so it can miss the best division.
+6. **Advice.** A suggested division adds up to the same memory, and gives every store its least size and room for a packet. Its figures come from simulating it. Against the figures for the plan's own sizes, it loses less, or as little with a lower highest peak, and no protected store loses more. Those two are checked on every run, and a division that fails either isn't suggested. That a suggestion is found at all is only tested, on plans that are built from a division that's known to be better. The search is local, so it can miss the best division.
 7. **News.** A packet's news is ready just when the contact's delay has passed since its last bit. If that's after the contact's next report or its end, no report before then releases the packet or queues its repeat. Any other news comes with the next report. Only a report queues a repeat or releases a packet as confirmed, and it does so for all that its news allows. That the reports come at the plan's times is only tested.
 8. **Repeats.** A store sends only packets that it still holds and the ground lacks. A packet that's sent stops waiting, and only waits again when a report tells that this sending was missed.
 
@@ -106,9 +114,10 @@ Checked at run time, except with `--quick`: each packet that's confirmed passes 
 Only tested:
 - The rest of the simulation, which is compared with a packet-by-packet model on random plans: fades, ties, when the ground reports, how long a store keeps the link, the split between new data and repeats, and the fill levels and peaks.
 - That `--quick` gives the same outcome as real packets. The advice relies on this, since its trials move only the pointers.
-- Reading a plan, and refusing one that's too large. test/limits.sh runs the most observations and contacts that a plan can have.
+- Reading a plan, including each store's least size, and refusing one that's too large or promises more than its memory. test/limits.sh runs the most observations, contacts and promised memory that a plan can have.
 - That a simulation's time keeps in step with the plan's size. test/speed.sh runs many missed packets and many stores, and test/news.sh runs weeks of frequent reports and long delays.
 - That a plan with neither `reports` nor `delay` prints what it did before they were added. Its speed was only compared by hand.
+- That `least` changes only the suggestion, and that a plan without it prints what it did before it was added.
 - What's printed, and the choice between exit codes 0 and 1. On random plans, the report's contacts, counts and lost ranges are read back and compared with the outcome.
 
 Nothing limits the number of lost ranges. Each takes about 400 bytes to print, and an overloaded store can add one in every second of contact, so a plan with tens of millions of them can still run out of memory, with exit code 102.
