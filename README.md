@@ -103,8 +103,8 @@ The proofs begin with a plan that has been read, and end with the numbers that t
 3. **The account.** At the end of a run, each store has been offered every packet that its instrument's observations make, and that many are confirmed, still stored, overwritten or refused. The overwritten and refused ranges name exactly the packets that were.
 4. **Confirmation.** A store confirms just the packets that it sent and that weren't missed. Without `--quick`, each of them goes through the ground's check first. Which packets a fade damages is only tested.
 5. **The link.** In every second of a contact, the link goes to a store that overflows no later than any other that can send. The overflow time is the first second at which the schedule would make the backlog larger than the store. The link is left idle only if no store has a new or requested packet that was ready at the start of that second, and would end within the contact. The order of stores that tie is only tested.
-6. **Advice.** A suggested division adds up to the same memory, and gives every store its least size and room for a packet. Its figures come from simulating it. Against the figures for the plan's own sizes, it loses less, or as little with a lower highest peak, and no protected store loses more. Those two are checked on every run, and a division that fails either isn't suggested. That a suggestion is found at all is only tested, on plans that are built from a division that's known to be better. The search is local, so it can miss the best division.
-7. **News.** A packet's news is ready just when the contact's delay has passed since its last bit. If that's after the contact's next report or its end, no report before then releases the packet or queues its repeat. Any other news comes with the next report. Only a report queues a repeat or releases a packet as confirmed, and it does so for all that its news allows. That the reports come at the plan's times is only tested.
+6. **Advice.** A suggested division adds up to the same memory, and gives no store less than its least size (rule 10). Its figures come from simulating it. Three more things are checked on every run, before a division is suggested: every store has room for a packet, no protected store loses more than with the plan's own sizes, and the plan loses less, or as little with a lower highest peak. Nothing is proved about finding a division. The search can miss a large saving, so "No better division" doesn't mean that there is none. REVIEWS.md has an example.
+7. **News.** The news that a packet arrived or was missed is ready once its last bit is down and its contact's delay has passed. Only a report releases a packet as confirmed, or queues its repeat. Each report acts on all the news that's ready, and on no other. This relies on the reports coming at the plan's times, which is only tested.
 8. **Repeats.** A store sends only packets that it still holds and the ground lacks. A packet that's sent stops waiting, and only waits again when a report tells that this sending was missed.
 
 It's also proved that a run exits with 0 or 1 only if all that it printed was written.
@@ -114,7 +114,8 @@ Checked at run time, except with `--quick`: each packet that's confirmed passes 
 Only tested:
 - The rest of the simulation, which is compared with a packet-by-packet model on random plans: fades, ties, when the ground reports, how long a store keeps the link, the split between new data and repeats, and the fill levels and peaks.
 - That `--quick` gives the same outcome as real packets. The advice relies on this, since its trials move only the pointers.
-- Reading a plan, including each store's least size, and refusing one that's too large or promises more than its memory. test/limits.sh runs the most observations, contacts and promised memory that a plan can have.
+- That the search finds a suggestion, on plans that are built from a division that's known to be better.
+- Reading the options and the plan, including each store's least size, and refusing a plan that's too large or promises more than its memory. test/limits.sh runs the most observations, contacts and promised memory that a plan can have.
 - That a simulation's time keeps in step with the plan's size. test/speed.sh runs many missed packets and many stores, and test/news.sh runs weeks of frequent reports and long delays.
 - That a plan with neither `reports` nor `delay` prints what it did before they were added. Its speed was only compared by hand.
 - That `least` changes only the suggestion, and that a plan without it prints what it did before it was added.
