@@ -1,5 +1,57 @@
 # Reviews
 
+## 2027-01-07, at a7f0c97
+Two more bugs, both in the advice, and both on plans with no `least`. README.md warns that the search can miss a saving, but these suggestions lose data while their own tables show room to spare. The code hasn't changed since the review below, so its bug stands too.
+
+### Bug 1: with many stores, the suggestion leaves half the memory empty while the camera loses 5.9GB
+
+    store camera size 1GB packet 4kB overwrite
+    observe camera at 0s for 30m rate 40Mbps
+    contact G at 1h for 10m rate 150Mbps
+
+Add these two lines for each of s1 to s32:
+
+    store s1 size 200MB packet 256B protected
+    observe s1 at 0s for 70m rate 40kbps
+
+**The right answer** saves at least 5.6GB. Each small store records only 21MB in the whole plan. With 25MB for each and 6.6GB for the camera, the plan loses 2.4GB in place of 8GB, and no protected store loses anything.
+
+**The program prints** "saves 2GB, and still loses 5.9GB". It gives the camera 3.04GB, and every other store peaks at 29% or less, so 3.6GB of the 7.4GB is never filled. The camera gets the same 3.04GB with 12, 16, 20, 24 or 40 small stores. Given its own suggestion as a plan, the program saves 2GB more, and then 1GB more.
+
+### Bug 2: with two stores, the suggestion makes the camera lose data for room that the other doesn't need
+
+    store camera size 150MB packet 4kB overwrite
+    store gps    size 4MB   packet 1kB protected
+    observe camera at 60m for 10m rate 1Mbps   every 95m times 6
+    observe gps    at 80m for 5m  rate 200kbps every 95m times 6
+    contact A at 80m for 8m rate 1Mbps every 95m times 6 delay 10m
+    contact B at 40m for 5m rate 1Mbps every 95m times 6 no-uplink
+    fade at 82m for 20s
+
+**The right answer** loses nothing, as the plan does with the camera at 140MB and `gps` at 14MB. The program finds such a division itself if the camera has `least 130MB`.
+
+**The program prints** "saves 19.5MB, and still loses 2.5MB". It cuts the camera, which loses nothing now, to 76.4MB, where it loses those 2.5MB. It gives `gps` 77.6MB, where it peaks at 9%. Given those sizes as a plan, it says "No better division".
+
+### For the owner to decide
+**A suggestion can move hundreds of MB of loss to another instrument, to save less than one of its packets.** The notes allow it, since any saving counts. Here the camera loses nothing now. The suggestion "saves 384B", and makes the camera lose 426MB in place of `ais`.
+
+    store camera size 1.2GB packet 4kB  overwrite
+    store ais    size 150MB packet 256B overwrite
+    observe camera at 5m  for 20m rate 8Mbps every 95m times 3
+    observe ais    at 15m for 20m rate 2Mbps every 95m times 3
+    contact A at 80m for 8m rate 15Mbps every 95m times 3
+    contact B at 40m for 5m rate 15Mbps every 95m times 3 no-uplink
+
+In 109 of 6,000 random plans, some store's loss grew by at least 1,000 times what the suggestion saved.
+
+### What else was tried
+- 1,980 random plans of 2 to 16 stores over 2 to 6 orbits. Where the advice still lost data, 200 random moves went on from it. In only 5 did they save over 5% of the memory more. A scan of more plans with two stores and a fade found bug 2 and one other like it.
+- Each suggestion for those 6,000 plans, read from the report and run as a plan, kept the memory and did better.
+- A writer or a reader that stalls for over two minutes, and pipes that don't block, all gave the whole report. SIGINT, SIGTERM and SIGHUP end a run or its search at once, and never with 0 or 1.
+- Missing, repeated and misspelled options, closed standard input, and file names that look like options or aren't UTF-8 were all read or refused properly.
+- The largest plan, written out as 10 million lines in reverse order, took 7 seconds and 1.9GB with `--quick`.
+- Real packets agreed with `--quick` on a 12GB ring that wraps, a month's contact with eight stores, and a day's fade with `reports 3s delay 7s`. A 22GB ring was refused, as it should be with 24GiB.
+
 ## 2027-01-07, at b3f1643
 One bug, in the advice. Nothing was wrong in the contacts, fills, counts or lost ranges.
 
