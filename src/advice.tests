@@ -214,3 +214,16 @@ test "a suggestion that's copied into the plan does what it says, and does no ha
 fn fullest(outcome: Outcome) -> Int {
   outcome.stores.map(each => each.peak_fill * 100 / each.store.slots).max() else 0
 }
+
+// Giving the camera's room to ais would save 384B, and cost the camera 426MB.
+test "loss isn't moved to another store for next to nothing" {
+  expect suggestion_for("""
+    store camera size 1.2GB packet 4kB overwrite
+    store ais size 150MB packet 256B overwrite
+    observe camera at 5m for 20m rate 8Mbps every 95m times 3
+    observe ais at 15m for 20m rate 2Mbps every 95m times 3
+    contact A at 80m for 8m rate 15Mbps every 95m times 3
+    contact B at 40m for 5m rate 15Mbps every 95m times 3 no-uplink
+    """)
+    is none
+}

@@ -440,3 +440,67 @@ test "least sizes can take exactly the memory, and needn't be whole packets" wit
     """
   with_tool(() => expect_advice(plan, printed, advised, exit_code: 1))
 }
+
+// At best a division saves 10B for each 100B that cam would lose, which is only a tenth.
+test "saving exactly a tenth of the loss that's moved isn't enough" with scenarios {
+  plan = """
+    store cam size 1kB packet 100B overwrite
+    store ais size 320B packet 110B overwrite
+    observe cam at 0s for 10s rate 800bps
+    observe ais at 0s for 12s rate 880bps
+    contact G at 20s for 20s rate 800bps
+    """
+  printed = """
+    Contacts
+    start     station  carried       store   new  repeats  missed  fill before  after
+    00:00:20  G        1.2kB of 2kB  cam     1kB        -       -         100%     0%
+                                     ais    220B        -       -         100%     0%
+
+    Stores, with their packets at 00:00:40
+    store  mode       size  peak fill  last fill  produced  confirmed  stored  overwritten  refused
+    cam    overwrite   1kB       100%         0%        10         10       0            0        0
+    ais    overwrite  320B       100%         0%        12          2       0           10        0
+
+    Lost: 1.1kB
+    store  cause        packets   size  observed from        to
+    ais    overwritten  0-9      1.1kB       00:00:00  00:00:10
+    """
+  advised = """
+    No better division of the 1.32kB was found.
+    """
+  with_tool(() => expect_advice(plan, printed, advised, exit_code: 1))
+}
+
+// Here cam would lose 100B to save 11B in all, which is more than a tenth.
+test "saving over a tenth of the moved loss is enough, and is printed in true bytes"
+    with scenarios {
+  plan = """
+    store cam size 1kB packet 100B overwrite least 900B
+    store ais size 233B packet 111B overwrite
+    observe cam at 0s for 10s rate 800bps
+    observe ais at 0s for 12s rate 888bps
+    contact G at 20s for 20s rate 800bps
+    """
+  printed = """
+    Contacts
+    start     station  carried       store   new  repeats  missed  fill before  after
+    00:00:20  G        1.2kB of 2kB  cam     1kB        -       -         100%     0%
+                                     ais    222B        -       -         100%     0%
+
+    Stores, with their packets at 00:00:40
+    store  mode       size  peak fill  last fill  produced  confirmed  stored  overwritten  refused
+    cam    overwrite   1kB       100%         0%        10         10       0            0        0
+    ais    overwrite  233B       100%         0%        12          2       0           10        0
+
+    Lost: 1.1kB
+    store  cause        packets   size  observed from        to
+    ais    overwritten  0-9      1.1kB       00:00:00  00:00:10
+    """
+  advised = """
+    A better division of the 1.233kB saves 11B, and still loses 1kB
+    store  size now  suggested  peak now  suggested  lost now  suggested
+    cam         1kB       900B      100%       100%        0B       100B
+    ais        233B       333B      100%       100%     1.1kB       999B
+    """
+  with_tool(() => expect_advice(plan, printed, advised, exit_code: 1))
+}
