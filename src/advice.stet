@@ -4,8 +4,9 @@ import parallel
 import ./plan { Plan }
 import ./simulation { Outcome }
 
-// What one store does under a division. Sizes are in bytes.
+// What one store does under a division. Sizes are in bytes. It only loses data when it's full.
 pub data StoreTrial { lost: Int, peak_size: Int, peak_percent: Int }
+  where lost >= 0 and peak_percent <= 100 and (lost == 0 or peak_percent == 100)
 
 pub data Trial { sizes: List<Int>, stores: List<StoreTrial> }
 
@@ -60,13 +61,32 @@ spec fn Trial.spares_protected(self, plan: Plan, current: Trial) -> Bool {
   }
 }
 
-// Whether it loses less, or as little with every peak below the highest that there is now.
-spec fn Trial.beats(self, current: Trial) -> Bool {
-  saved = current.stores.sum(store => store.lost) - @stores.sum(store => store.lost)
-  if saved != 0 { return saved > 0 }
-  any fullest in current.stores {
+spec fn Trial.saving_over(self, other: Trial) -> Int {
+  other.stores.sum(store => store.lost) - @stores.sum(store => store.lost)
+}
+
+// All that its stores lose beyond what each of them loses now.
+spec fn Trial.moved_loss(self, current: Trial) -> Int {
+  range_list(0, min(@stores.size, current.stores.size))
+    .sum(i => max(@stores[i].lost - current.stores[i].lost, 0))
+}
+
+// Whether it loses less than the other, when moved loss counts a tenth extra, or as little with
+// every peak below the other's highest.
+spec fn Trial.beats(self, other: Trial, current: Trial) -> Bool {
+  saved = @saving_over(other)
+  moved = @moved_loss(current) - other.moved_loss(current)
+  if saved * 10 != moved { return saved * 10 > moved }
+  any fullest in other.stores {
     every store in @stores { store.peak_percent < fullest.peak_percent }
   }
+}
+
+// Whether the rules allow a division that turns out like this to be suggested.
+spec fn Trial.could_be_suggested(self, plan: Plan, current: Trial) -> Bool {
+  are_at_least(@sizes, plan.least_sizes)
+    and @spares_protected(plan, current)
+    and @beats(current, current)
 }
 
 // Lower is better, and each field only counts if those before it tie.
@@ -325,10 +345,15 @@ fn Search.try_halving_moves(edit self, most: Int, grain: Int) {
 pub fn suggest(plan: Plan, current: Trial) -> Trial? {
   require current.sizes == plan.sizes
   claim if result is some(better) {
-    better.is_division_of(plan) and better.beats(current) and better.spares_protected(plan, current)
+    better.is_division_of(plan) and better.could_be_suggested(plan, current)
   }
 
-  claim if result is some(better) { are_at_least(better.sizes, plan.least_sizes) }
+  // Following the advice never loses more in all. If it makes some stores lose more, it saves over
+  // a tenth of that, whatever it does for the peaks.
+  claim if result is some(better) { better.saving_over(current) >= 0 }
+  claim if result is some(better) and better.moved_loss(current) > 0 {
+    better.saving_over(current) * 10 > better.moved_loss(current)
+  }
 
   // No instrument is left unable to record, whatever the others have been promised.
   claim if result is some(better) {

@@ -209,6 +209,20 @@ test "a suggestion that's copied into the plan does what it says, and does no ha
       expect after.stores[index].store.refused.total <= before.stores[index].store.refused.total
     }
   }
+
+  moved = newly_lost(before, after)
+  if moved > 0 {
+    expect (before.lost_bytes() - after.lost_bytes()) * 10 > moved
+  }
+}
+
+fn newly_lost(before: Outcome, after: Outcome) -> Int {
+  var bytes = 0
+  for index, each in before.stores {
+    bytes += max(after.stores[index].lost_bytes, each.lost_bytes) - each.lost_bytes
+  }
+
+  bytes
 }
 
 fn fullest(outcome: Outcome) -> Int {
@@ -226,4 +240,21 @@ test "loss isn't moved to another store for next to nothing" {
     contact B at 40m for 5m rate 15Mbps every 95m times 3 no-uplink
     """)
     is none
+}
+
+// Every store is full, so room that saves one store's data costs another about as much.
+test "a suggestion that moves loss saves over a tenth of it" (seed: u64) {
+  var rng = random.new(seed), devices = List<Device>()
+  for _ in 0..2 + rng.below(3) {
+    packet_size = 18 + rng.below(200)
+    size = packet_size + rng.below(30 * packet_size)
+    windows: List<Window> = [Window { start: 0, end: 1 + rng.below(2), rate: size * 8 }]
+    devices.push(Device { size, packet_size, is_protected: false, windows })
+  }
+
+  plan = plan_file.parse(World { devices, contacts: [], fades: [] }.plan_text())
+  before = simulation.run(plan, plan.sizes, :pointers)
+  suggestion = suggest(plan, Trial.of(plan, plan.sizes, before)) else return
+  after = simulation.run(plan, suggestion.sizes, :pointers)
+  expect (before.lost_bytes() - after.lost_bytes()) * 10 > newly_lost(before, after)
 }
