@@ -15,6 +15,7 @@
 9. `reports` and `delay` cost a plan that uses neither of them nothing: they don't change what it prints, or slow it down.
 10. No suggestion gives a store less than its least size, which is its `least` or one packet, whichever is more.
 11. `least` changes nothing in a report but the suggestion, and nothing at all in the report of a plan that doesn't use it.
+12. A suggestion that makes stores lose more saves over a tenth of what they newly lose.
 
 ## Other rules
 - A packet counts as confirmed once it arrives intact, even if it's overwritten, or the plan ends, before the satellite hears so.
@@ -24,7 +25,7 @@
 - The overflow time counts only the backlog, the slots from the oldest waiting packet to the newest. So while it waits for a report, a protected store can refuse packets before its overflow time, and another store can overwrite a packet that was missed.
 - The link goes by the overflow time even where it can't save that store. A full protected store can take the whole of a contact with no uplink, while another overwrites data that the contact could have carried.
 - Time moves in whole seconds. Each second's packets reach the store at once, and a store keeps the link for the rest of a second. So an 8MB store that records 10MB a second loses 2MB in each, however fast the link is.
-- A "better" division loses fewer bytes in all, or as few with a lower peak in its fullest store, under the same reports and delays. Every instrument's bytes count alike.
+- Divisions are compared under the same reports and delays, and their peaks in the whole percentages that are printed. Every instrument's bytes count alike.
 - A suggestion is compared with the plan's own sizes, even if those leave a store short of its `least`.
 - `least 0B` is a mistake in its line. Least sizes that add up to more than the memory are a mistake in the whole plan, even with `--no-advice`, so the message gives both totals exactly, and names no line.
 - All of one instrument's packets have the same size.

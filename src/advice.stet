@@ -36,6 +36,16 @@ fn Trial.run(plan: Plan, sizes: [Int]) -> Trial {
 
 pub fn Trial.lost(self) -> Int { @stores.sum(store => store.lost) }
 
+// The loss that divisions are compared by, in tenths of a byte. Each byte that a store loses beyond
+// what it loses now counts a tenth extra.
+fn Trial.counted_loss(self, current: Trial) -> Int {
+  claim result == @stores.sum(store => store.lost) * 10 + @moved_loss(current)
+
+  var tenths = @lost() * 10
+  for index, store in @stores { tenths += max(store.lost - current.stores[index].lost, 0) }
+  tenths
+}
+
 pub fn Trial.peak_percent(self) -> Int {
   @stores.map(store => store.peak_percent).max() else panic("a plan has a store")
 }
@@ -92,7 +102,7 @@ spec fn Trial.could_be_suggested(self, plan: Plan, current: Trial) -> Bool {
 // Lower is better, and each field only counts if those before it tie.
 data Score {
   extra_protected_loss: Int,
-  lost: Int,
+  counted_loss: Int,
   peak_percent: Int,
   crowding: Int,  // This lets the search make progress while two stores tie for the highest peak.
 }
@@ -111,7 +121,12 @@ fn score(plan: Plan, current: Trial, trial: Trial) -> Score {
   }
 
   crowding = trial.stores.sum(store => store.peak_percent * store.peak_percent)
-  Score { extra_protected_loss, lost: trial.lost(), peak_percent: trial.peak_percent(), crowding }
+  Score {
+    extra_protected_loss,
+    counted_loss: trial.counted_loss(current),
+    peak_percent: trial.peak_percent(),
+    crowding,
+  }
 }
 
 // A power of ten that's at most a thousandth of these bytes. Memory moves in multiples of a grain,
@@ -340,8 +355,23 @@ fn Search.try_halving_moves(edit self, most: Int, grain: Int) {
   }
 }
 
-// Returns a division that loses less than the current one, or as little with a lower peak in its
-// fullest store. The search is local, so it can miss the best one.
+fn Search.suggestion(self) -> Trial? {
+  claim (result is not none) == @best.could_be_suggested(@plan, @current)
+  claim if result is some(better) { better == @best }
+
+  // Bringing a store up to its least size may have cost more than the search could win back.
+  best = @score(@best)
+  if best.extra_protected_loss > 0 { return none }
+  now = @score(@current)
+  if (best.counted_loss, best.peak_percent) < (now.counted_loss, now.peak_percent) {
+    @best
+  } else {
+    none
+  }
+}
+
+// Returns a division with less counted loss than the current one, or as little with a lower peak in
+// its fullest store. The search is local, so it can miss the best one.
 pub fn suggest(plan: Plan, current: Trial) -> Trial? {
   require current.sizes == plan.sizes
   claim if result is some(better) {
@@ -379,12 +409,5 @@ pub fn suggest(plan: Plan, current: Trial) -> Trial? {
     _ = search.consider(Trial.run(plan, sizes))
   }
 
-  // Bringing a store up to its least size may have cost more than the search could win back.
-  best = search.best
-  if search.score(best).extra_protected_loss > 0 { return none }
-  if (best.lost(), best.peak_percent()) < (current.lost(), current.peak_percent()) {
-    best
-  } else {
-    none
-  }
+  search.suggestion()
 }

@@ -258,3 +258,16 @@ test "a suggestion that moves loss saves over a tenth of it" (seed: u64) {
   after = simulation.run(plan, suggestion.sizes, :pointers)
   expect (before.lost_bytes() - after.lost_bytes()) * 10 > newly_lost(before, after)
 }
+
+// The 50B that `idle` can spare give ais a third slot, which saves 105B. Every slot after that
+// takes 100B from the camera to save 105B, so it loses fewer true bytes, but counts as more.
+test "moved loss also counts extra in choosing among divisions that are better" {
+  suggestion = suggestion_for("""
+    store camera size 1kB packet 100B overwrite
+    store ais size 300B packet 105B overwrite
+    store idle size 150B packet 100B overwrite
+    observe camera at 0s for 10s rate 800bps
+    observe ais at 0s for 6s rate 840bps
+    """)
+  expect suggestion.map(trial => trial.stores.map(store => store.lost)) == [0, 315, 0]
+}
