@@ -271,3 +271,33 @@ test "moved loss also counts extra in choosing among divisions that are better" 
     """)
   expect suggestion.map(trial => trial.stores.map(store => store.lost)) == [0, 315, 0]
 }
+
+test "the room that many small stores never fill goes to the one that loses data" {
+  var text = """
+    store cam size 100kB packet 100B overwrite
+    observe cam at 0s for 500s rate 8kbps
+    contact G at 10m for 10m rate 8kbps
+    """
+  for number in 1..=16 {
+    text.add("\nstore s{number} size 20kB packet 100B protected")
+    text.add("\nobserve s{number} at 0s for 20s rate 800bps")
+  }
+
+  suggestion = suggestion_for(text)
+  expect suggestion?.sizes == [388_000] + List.filled(16, 2000)
+  expect suggestion?.lost() == 112_000
+}
+
+// With 77.6MB for gps, the camera would lose 2.5MB, and no small move from there helps.
+test "a store that loses nothing now isn't cut for room that the other doesn't need" {
+  suggestion = suggestion_for("""
+    store camera size 150MB packet 4kB overwrite
+    store gps size 4MB packet 1kB protected
+    observe camera at 60m for 10m rate 1Mbps every 95m times 6
+    observe gps at 80m for 5m rate 200kbps every 95m times 6
+    contact A at 80m for 8m rate 1Mbps every 95m times 6 delay 10m
+    contact B at 40m for 5m rate 1Mbps every 95m times 6 no-uplink
+    fade at 82m for 20s
+    """)
+  expect suggestion?.lost() == 0
+}

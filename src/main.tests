@@ -504,3 +504,95 @@ test "saving over a tenth of the moved loss is enough, and is printed in true by
     """
   with_tool(() => expect_advice(plan, printed, advised, exit_code: 1))
 }
+
+test "a `least` just under a store's size doesn't hide a saving" with scenarios {
+  plan = """
+    store hk size 1250B packet 100B protected least 1kB
+    store gps size 1250B packet 100B protected least 1kB
+    store events size 1250B packet 100B protected least 1kB
+    store log size 1250B packet 100B protected least 1kB
+    store cam size 500kB packet 1kB overwrite
+    store radar size 1MB packet 1kB protected
+    observe cam at 0s for 30m rate 8kbps
+    observe radar at 0s for 5m rate 8kbps
+    contact G at 1h for 10m rate 50kbps
+    """
+  printed = """
+    Contacts
+    start     station  carried         store     new  repeats  missed  fill before  after
+    01:00:00  G        800kB of 3.7MB  hk          -        -       -           0%     0%
+                                       gps         -        -       -           0%     0%
+                                       events      -        -       -           0%     0%
+                                       log         -        -       -           0%     0%
+                                       cam     500kB        -       -         100%     0%
+                                       radar   300kB        -       -          30%     0%
+
+    Stores, with their packets at 01:10:00
+    store   mode         size  peak fill  last fill  produced  confirmed  stored  overwritten  refused
+    hk      protected  1.25kB         0%         0%         0          0       0            0        0
+    gps     protected  1.25kB         0%         0%         0          0       0            0        0
+    events  protected  1.25kB         0%         0%         0          0       0            0        0
+    log     protected  1.25kB         0%         0%         0          0       0            0        0
+    cam     overwrite   500kB       100%         0%     1,800        500       0        1,300        0
+    radar   protected     1MB        30%         0%       300        300       0            0        0
+
+    Lost: 1.3MB
+    store  cause        packets   size  observed from        to
+    cam    overwritten  0-1299   1.3MB       00:00:00  00:21:40
+    """
+  advised = """
+    A better division of the 1.505MB saves 701kB, and still loses 599kB
+    store   size now  suggested  peak now  suggested  lost now  suggested
+    hk        1.25kB        1kB        0%         0%        0B         0B
+    gps       1.25kB        1kB        0%         0%        0B         0B
+    events    1.25kB        1kB        0%         0%        0B         0B
+    log       1.25kB        1kB        0%         0%        0B         0B
+    cam        500kB    1.201MB      100%       100%     1.3MB      599kB
+    radar        1MB      300kB       30%       100%        0B         0B
+    """
+  with_tool(() => expect_advice(plan, printed, advised, exit_code: 1))
+}
+
+test "a store isn't left to lose data for room that the other doesn't need" with scenarios {
+  plan = """
+    store cam size 1500B packet 100B overwrite
+    store gps size 500B packet 100B protected
+    observe cam at 2s for 11s rate 800bps every 27s times 3
+    observe gps at 10s for 1s rate 800bps every 27s times 3
+    contact A at 13s for 3s rate 1600bps every 27s times 3 delay 6s
+    contact B at 0s for 6s rate 800bps every 27s times 3 no-uplink
+    fade at 40s for 1s
+    """
+  printed = """
+    Contacts
+    start     station        carried       store   new  repeats  missed  fill before  after
+    00:00:00  B (no uplink)  300B of 600B  cam    300B        -       -           0%    26%
+                                           gps       -        -       -           0%     0%
+    00:00:13  A              600B of 600B  cam    600B        -       -          73%    53%
+                                           gps       -        -       -          20%    20%
+    00:00:27  B (no uplink)  600B of 600B  cam    500B        -       -          53%    80%
+                                           gps    100B        -       -          20%    20%
+    00:00:40  A              600B of 600B  cam    600B        -    200B         100%    53%
+                                           gps       -        -       -          40%    20%
+    00:00:54  B (no uplink)  600B of 600B  cam    500B        -       -          53%    80%
+                                           gps    100B        -       -          20%    20%
+    00:01:07  A              600B of 600B  cam    600B        -       -         100%    53%
+                                           gps       -        -       -          40%    20%
+
+    Stores, with their packets at 00:01:10
+    store  mode        size  peak fill  last fill  produced  confirmed  stored  overwritten  refused
+    cam    overwrite  1.5kB       100%        53%        33         29       2            2        0
+    gps    protected   500B        40%        20%         3          2       1            0        0
+
+    Lost: 200B
+    store  cause        packets  size  observed from        to
+    cam    overwritten  14-15    200B       00:00:32  00:00:34
+    """
+  advised = """
+    A better division of the 2kB saves 100B, and still loses 100B
+    store  size now  suggested  peak now  suggested  lost now  suggested
+    cam       1.5kB      1.8kB      100%       100%      200B       100B
+    gps        500B       200B       40%       100%        0B         0B
+    """
+  with_tool(() => expect_advice(plan, printed, advised, exit_code: 1))
+}

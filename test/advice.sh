@@ -1,0 +1,48 @@
+#!/bin/sh
+# Runs the built program's search on plans with many stores, at their real sizes.
+set -eu
+
+# Runs the plan on standard input, and fails unless its advice has this text, and comes in time.
+expect_advice() {
+  code=0
+  timeout 60 "$PROGRAM" --quick - > out 2>&1 || code=$?
+  if [ "$code" != 1 ] || ! grep -qF -- "$1" out; then
+    echo "expected '$1', but got exit code $code: $(grep 'better division' out)"
+    exit 1
+  fi
+}
+
+# Prints the lines this many times, with a number in place of each N.
+numbered() {
+  count=$1
+  shift
+  for number in $(seq "$count"); do
+    printf '%s\n' "$@" | sed "s/N/$number/"
+  done
+}
+
+{
+  echo 'store camera size 1GB packet 4kB overwrite'
+  echo 'observe camera at 0s for 30m rate 40Mbps'
+  echo 'contact G at 1h for 10m rate 150Mbps'
+  numbered 32 'store sN size 200MB packet 256B protected' 'observe sN at 0s for 70m rate 40kbps'
+} | expect_advice 'saves 5.7GB, and still loses 2.2GB'
+
+cat > pair <<PLAN
+store camera size 512MiB packet 64KiB overwrite
+store radar size 1GiB packet 2KiB protected
+observe camera at 0s for 30m rate 8Mbps
+observe radar at 0s for 5m rate 8Mbps
+contact G at 1h for 10m rate 50Mbps
+PLAN
+numbered 3 'store sN size 1MiB packet 256B protected least 1MB' |
+  cat - pair | expect_advice 'saves 773.8MB'
+numbered 48 \
+  'store sN size 10MB packet 256B protected least 9MB' 'observe sN at 0s for 70m rate 2kbps' |
+  cat - pair | expect_advice 'saves 821.6MB'
+
+# All the spare room is used, although no one store needs much of it.
+numbered 200 \
+  'store roomyN size 20MB packet 1kB protected' 'observe roomyN at 0s for 10s rate 8Mbps' \
+  'store tightN size 10MB packet 1kB protected' 'observe tightN at 0s for 22s rate 8Mbps' |
+  expect_advice 'saves 2GB, and still loses 400MB'
