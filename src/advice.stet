@@ -225,6 +225,42 @@ fn resized(sizes: [Int], index: Int, change: Int) -> List<Int> {
   changed
 }
 
+// Cuts every store that loses nothing to a multiple of its peak, and gives all that room to one
+// store that loses data.
+data PlainMove { times_peak: Int, receiver: Int }
+
+// What a store has left once a plain move has cut it.
+fn size_after_cut(size: Int, least: Int, store: StoreTrial, times_peak: Int) -> Int {
+  if store.lost > 0 { size } else { min(size, max(store.peak_size * times_peak, least)) }
+}
+
+// Returns none if the receiver loses nothing, or the move frees no room.
+fn after_plain_move(plan: Plan, start: Trial, move: PlainMove) -> List<Int>? {
+  claim if result is some(sizes) { sizes.sum() == start.sizes.sum() }
+
+  if start.stores[move.receiver].lost == 0 { return none }
+  cut = List.filled_by(start.sizes.size, index => {
+    size_after_cut(
+      start.sizes[index],
+      plan.least_sizes[index],
+      start.stores[index],
+      move.times_peak,
+    )
+  })
+
+  freed = start.sizes.sum() - cut.sum()
+  if freed == 0 { none } else { resized(cut, move.receiver, freed) }
+}
+
+// Whether the move leads to a division that could be suggested, and is better than the rival.
+spec fn PlainMove.beats(self, plan: Plan, current: Trial, start: Trial, rival: Trial) -> Bool {
+  after_plain_move(plan, start, self) returns _
+    and after_plain_move(plan, start, self) is some(sizes)
+    and Trial.run(plan, sizes) returns _
+    and Trial.run(plan, sizes).could_be_suggested(plan, current)
+    and Trial.run(plan, sizes).beats(rival, current)
+}
+
 // The search starts from the plan's own sizes, with each store brought up to its least. If it can,
 // it takes only room that's never filled, or else none that a protected store fills.
 fn first_trial(plan: Plan, current: Trial) -> Trial {
@@ -388,6 +424,12 @@ pub fn suggest(plan: Plan, current: Trial) -> Trial? {
   // No instrument is left unable to record, whatever the others have been promised.
   claim if result is some(better) {
     every i, instrument in plan.instruments { better.sizes[i] >= instrument.packet_size }
+  }
+
+  // No plain move improves on the advice.
+  spec advised = result else current
+  claim every receiver in 0..advised.sizes.size, times_peak in 1..=2 {
+    not PlainMove { times_peak, receiver }.beats(plan, current, start: advised, rival: advised)
   }
 
   if plan.sizes.size == 1 { return none }

@@ -301,3 +301,60 @@ test "a store that loses nothing now isn't cut for room that the other doesn't n
     """)
   expect suggestion?.lost() == 0
 }
+
+// The divisions that plain moves lead to. This follows README.md, and shares no code with the
+// search.
+fn plain_divisions(world: World, sizes: [Int], outcome: Outcome) -> List<List<Int>> {
+  var divisions = List<List<Int>>()
+  for receiver, losing in outcome.stores {
+    if losing.lost_bytes == 0 { continue }
+    for multiple in [1, 2] {
+      var division = copy sizes
+      for index, device in world.devices {
+        held = outcome.stores[index].peak_fill * device.packet_size
+        freed = sizes[index] - max(held * multiple, least_size(device))
+        if outcome.stores[index].lost_bytes == 0 and freed > 0 {
+          division[index] -= freed
+          division[receiver] += freed
+        }
+      }
+
+      divisions.push(division)
+    }
+  }
+
+  divisions
+}
+
+fn least_size(device: Device) -> Int { max(device.least else 0, device.packet_size) }
+
+// Lower is better. `own` is the outcome with the plan's own sizes.
+fn rank(own: Outcome, outcome: Outcome) -> (Int, Int) {
+  moved = newly_lost(own, outcome)
+  ((outcome.lost_bytes() - moved) * 10 + moved * 11, fullest(outcome))
+}
+
+fn is_allowed(world: World, own: Outcome, sizes: [Int], outcome: Outcome) -> Bool {
+  for index, device in world.devices {
+    loses_more = outcome.stores[index].lost_bytes > own.stores[index].lost_bytes
+    if sizes[index] < least_size(device) or (device.is_protected and loses_more) { return false }
+  }
+
+  true
+}
+
+test "no plain move improves on the advice" (seed: u64) {
+  world = each(
+    worlds.random_world_with_news(seed),
+    worlds.random_world_with_promises(seed),
+    worlds.random_world_with_many_stores(seed),
+  )
+  plan = plan_file.parse(world.plan_text())
+  own = simulation.run(plan, plan.sizes, :pointers)
+  sizes = suggest(plan, Trial.of(plan, plan.sizes, own))?.sizes else plan.sizes
+  advised = simulation.run(plan, sizes, :pointers)
+  for division in plain_divisions(world, sizes, advised) {
+    moved = simulation.run(plan, division, :pointers)
+    if is_allowed(world, own, division, moved) { expect rank(own, moved) >= rank(own, advised) }
+  }
+}

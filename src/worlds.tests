@@ -81,6 +81,26 @@ pub fn random_world_with_promises(seed: u64) -> World {
   world
 }
 
+// A world with promises, whose instruments make far more than its stores hold, and up to 20 more
+// stores, most with room to spare. Some of those have a `least` just under their size.
+pub fn random_world_with_many_stores(seed: u64) -> World {
+  var world = random_world_with_promises(seed), rng = random.new(seed +% 2)
+  for edit device in world.devices { device.windows = random_windows(edit rng, 30_000) }
+  for _ in 0..=rng.below(20) {
+    packet_size = 18 + rng.below(40)
+    size = 1000 + rng.below(300)
+    world.devices.push(Device {
+      size,
+      packet_size,
+      is_protected: rng.below(2) == 0,
+      windows: random_windows(edit rng, 300),
+      least: if rng.below(4) == 0 { size - rng.below(packet_size) } else { none },
+    })
+  }
+
+  world
+}
+
 fn Window.times(self) -> Text { "at {@start}s for {@end - @start}s" }
 
 pub fn World.plan_text(self) -> Text {
