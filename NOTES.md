@@ -16,6 +16,7 @@
 10. No suggestion gives a store less than its least size, which is its `least` or one packet, whichever is more.
 11. `least` changes nothing in a report but the suggestion, and nothing at all in the report of a plan that doesn't use it.
 12. A suggestion that makes stores lose more saves over a tenth of what they newly lose.
+13. No plain move improves on the advice. README.md says what a plain move is.
 
 ## Other rules
 - A packet counts as confirmed once it arrives intact, even if it's overwritten, or the plan ends, before the satellite hears so.
@@ -27,6 +28,7 @@
 - Time moves in whole seconds. Each second's packets reach the store at once, and a store keeps the link for the rest of a second. So an 8MB store that records 10MB a second loses 2MB in each, however fast the link is.
 - Divisions are compared under the same reports and delays, and their peaks in the whole percentages that are printed. Every instrument's bytes count alike.
 - A suggestion is compared with the plan's own sizes, even if those leave a store short of its `least`.
+- A plain move doesn't raise a store that loses nothing, even to its `least`. So one from the plan's own sizes can't be suggested if it leaves a store short.
 - `least 0B` is a mistake in its line. Least sizes that add up to more than the memory are a mistake in the whole plan, even with `--no-advice`, so the message gives both totals exactly, and names no line.
 - All of one instrument's packets have the same size.
 - A plan's lines end with LF or CR LF. Any other line break inside a line, even in its comment, is a mistake in the plan.

@@ -295,6 +295,17 @@ type Search { plan: read Plan, current: read Trial, best: Trial }
 
 fn Search.score(self, trial: Trial) -> Score { score(@plan, @current, trial) }
 
+// What the operator would be left with if the search ended now.
+spec fn Search.advised(self) -> Trial {
+  if @best.could_be_suggested(@plan, @current) { @best } else { @current }
+}
+
+spec fn Search.has_no_plain_move_from(self, start: Trial) -> Bool {
+  every receiver in 0..start.sizes.size, times_peak in 1..=2 {
+    not PlainMove { times_peak, receiver }.beats(@plan, @current, start, rival: @advised())
+  }
+}
+
 // Returns whether the trial is the best so far.
 fn Search.consider(edit self, trial: Trial) -> Bool {
   proved require trial.is_division_of(@plan) and are_at_least(trial.sizes, @plan.least_sizes)
@@ -391,6 +402,79 @@ fn Search.try_halving_moves(edit self, most: Int, grain: Int) {
   }
 }
 
+fn keeps_least_sizes(plan: Plan, sizes: [Int]) -> Bool {
+  claim result == are_at_least(sizes, plan.least_sizes)
+
+  for index, least in plan.least_sizes {
+    if sizes[index] < least { return false }
+  }
+
+  true
+}
+
+// Returns whether the division gives each store its least size, and is the best so far.
+fn Search.try_division(edit self, sizes: [Int]) -> Bool {
+  proved require sizes.sum() == @plan.sizes.sum()
+
+  keeps_least_sizes(@plan, sizes) and @consider(Trial.run(@plan, sizes))
+}
+
+// The score that the move leads to, or none unless it would be the best so far.
+fn Search.score_if_helpful(self, start: Trial, move: PlainMove) -> Score? {
+  claim if result is none { not move.beats(@plan, @current, start, rival: @advised()) }
+
+  sizes = try after_plain_move(@plan, start, move)
+  if not keeps_least_sizes(@plan, sizes) { return none }
+  after = @score(Trial.run(@plan, sizes))
+  if after < @score(@best) { after } else { none }
+}
+
+// The plain moves from this start that do better than the best so far, with the best of them first.
+fn Search.helpful_moves(self, start: Trial) -> List<PlainMove> {
+  claim if result.is_empty() { @has_no_plain_move_from(start) }
+
+  var helpful = List<(Score, PlainMove)>()
+  for times_peak in 1..3 {
+    invariant if helpful.is_empty() {
+      every receiver in 0..start.sizes.size, tried in 1..times_peak {
+        not PlainMove { times_peak: tried, receiver }.beats(@plan, @current, start, @advised())
+      }
+    }
+
+    spec was_empty = helpful.is_empty()
+    scores = parallel.filled_by(start.sizes.size, receiver => {
+      @score_if_helpful(start, PlainMove { times_peak, receiver })
+    })
+
+    for receiver, found in scores {
+      invariant if helpful.is_empty() {
+        was_empty and every i in 0..receiver { scores[i] is none }
+      }
+
+      if found is some(after) { helpful.push((after, PlainMove { times_peak, receiver })) }
+    }
+  }
+
+  helpful.sort_by(((after, _)) => after)
+  helpful.map(((_, move)) => move)
+}
+
+// Returns whether a plain move from this start helped. It goes on to try each helpful move from
+// where the last one led, so that one round can pass spare room along many stores that lose data.
+fn Search.try_plain_moves(edit self, start: Trial) -> Bool {
+  proved require start.sizes.sum() == @plan.sizes.sum()
+  claim if not result { identical(self, old self) and @has_no_plain_move_from(start) }
+
+  moves = @helpful_moves(start)
+  if moves.is_empty() { return false }
+  for at, move in moves {
+    sizes = after_plain_move(@plan, if at == 0 { start } else { @best }, move) else continue
+    _ = @try_division(sizes)
+  }
+
+  true
+}
+
 fn Search.suggestion(self) -> Trial? {
   claim (result is not none) == @best.could_be_suggested(@plan, @current)
   claim if result is some(better) { better == @best }
@@ -449,6 +533,14 @@ pub fn suggest(plan: Plan, current: Trial) -> Trial? {
   // A very tight fit may need a little from many stores at once, which no one move takes.
   if search.best.lost() > 0 and fitted_to_peaks(plan, roomy) is some(sizes) {
     _ = search.consider(Trial.run(plan, sizes))
+  }
+
+  // This comes last, since any other change could leave a plain move. The plan's own sizes need
+  // trying too, because they stand if the best division can't be suggested.
+  loop {
+    if not search.try_plain_moves(copy search.best) and not search.try_plain_moves(current) {
+      break
+    }
   }
 
   search.suggestion()
