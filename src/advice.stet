@@ -459,6 +459,24 @@ fn Search.helpful_moves(self, start: Trial) -> List<PlainMove> {
   helpful.map(((_, move)) => move)
 }
 
+// Doubles the change that led from these sizes to the best ones, for as long as that helps. A store
+// that's cut gets the link sooner, which lowers its peak again, so plain moves alone can take
+// hundreds of small steps the same way.
+fn Search.try_going_further(edit self, start: [Int]) {
+  proved require start.sum() == @plan.sizes.sum()
+
+  loop {
+    if not @try_division(twice_as_far(start, @best.sizes)) { return }
+  }
+}
+
+fn twice_as_far(from: [Int], to: [Int]) -> List<Int> {
+  require from.size == to.size
+  claim result.sum() == to.sum() * 2 - from.sum()
+
+  List.filled_by(to.size, index => to[index] * 2 - from[index])
+}
+
 // Returns whether a plain move from this start helped. It goes on to try each helpful move from
 // where the last one led, so that one round can pass spare room along many stores that lose data.
 fn Search.try_plain_moves(edit self, start: Trial) -> Bool {
@@ -472,6 +490,7 @@ fn Search.try_plain_moves(edit self, start: Trial) -> Bool {
     _ = @try_division(sizes)
   }
 
+  @try_going_further(start.sizes)
   true
 }
 

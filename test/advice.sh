@@ -46,3 +46,13 @@ numbered 200 \
   'store roomyN size 20MB packet 1kB protected' 'observe roomyN at 0s for 10s rate 8Mbps' \
   'store tightN size 10MB packet 1kB protected' 'observe tightN at 0s for 22s rate 8Mbps' |
   expect_advice 'saves 2GB, and still loses 400MB'
+
+# The link keeps each small store just short of full, whatever its size, so a plain move only frees
+# a little. Nearly all of their room is better spent on the camera's second observation.
+{
+  numbered 32 'store sN size 100MB packet 1kB protected' 'observe sN at 0s for 4000s rate 400kbps'
+  echo 'store camera size 3200MB packet 1kB overwrite'
+  echo 'observe camera at 0s for 4000s rate 40Mbps every 5h times 2'
+  echo 'contact G at 0s for 3900s rate 39880kbps reports 1s'
+  echo 'contact G at 3900s for 101s rate 100Gbps reports 1s'
+} | expect_advice 'saves 3.2GB, and still loses 13.6GB'
