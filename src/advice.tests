@@ -358,3 +358,20 @@ test "no plain move improves on the advice" (seed: u64) {
     if is_allowed(world, own, division, moved) { expect rank(own, moved) >= rank(own, advised) }
   }
 }
+
+// Moving 30kB from `once` to `often` saves 90kB. That isn't a plain move, since both lose data, and
+// sharing the memory in proportion would make the radar refuse packets.
+const uneven_use = """
+  store once size 50kB packet 1kB overwrite
+  store often size 50kB packet 1kB overwrite
+  store radar size 40kB packet 1kB protected
+  observe once at 0s for 60s rate 8kbps
+  observe often at 0s for 80s rate 8kbps every 5m times 4
+  observe radar at 0s for 40s rate 8kbps
+  contact Kiruna at 2m for 2s rate 1Mbps every 5m times 4
+  """
+
+test "stores with next to nothing to give don't hide a move between two that lose data" {
+  idle = [1, 2, 3].map(number => "store s{number} size 1KiB packet 100B protected least 1kB\n")
+  expect suggestion_for(idle.join("") + uneven_use)?.lost() == 40_000
+}
