@@ -375,3 +375,16 @@ test "stores with next to nothing to give don't hide a move between two that los
   idle = [1, 2, 3].map(number => "store s{number} size 1KiB packet 100B protected least 1kB\n")
   expect suggestion_for(idle.join("") + uneven_use)?.lost() == 40_000
 }
+
+test "idle stores don't hide a saving, however many there are and whatever they can spare" (
+  seed: u64,
+) {
+  var rng = random.new(seed), text = ""
+  for number in 0..rng.below(12) {
+    least = 100 + rng.below(2000)
+    size = least + rng.below(10.pow(rng.below(5)))
+    text.add("store s{number} size {size}B packet 100B protected least {least}B\n")
+  }
+
+  expect suggestion_for(text + uneven_use) is some(better) and better.lost() <= 40_000
+}
