@@ -338,11 +338,8 @@ fn Search.allowed_change(self, index: Int, change: Int) -> Int? {
   if has_promise and spare > 0 { -spare } else { none }
 }
 
-// The few stores for which this change of size, on its own, turns out best.
-fn Search.shortlist(self, change: Int) -> List<Int> {
-  able = List
-    .filled_by(@best.sizes.size, index => index)
-    .filter_map(index => (index, try @allowed_change(index, change)))
+// Given stores, each with a change of size, returns the few whose change on its own turns out best.
+fn Search.best_few(self, able: [(Int, Int)]) -> List<Int> {
   if able.size <= shortlist_size { return able.map(((index, _)) => index) }
 
   var ranked = parallel.map(able, ((index, allowed)) => {
@@ -351,6 +348,17 @@ fn Search.shortlist(self, change: Int) -> List<Int> {
 
   ranked.sort()
   ranked.first_items(shortlist_size).map(((_, index)) => index)
+}
+
+// The stores that are worth trying for this change of size. Those that can only make part of it are
+// ranked apart, since giving next to nothing does the least harm, and would crowd out the others.
+fn Search.shortlist(self, change: Int) -> List<Int> {
+  able = List
+    .filled_by(@best.sizes.size, index => index)
+    .filter_map(index => (index, try @allowed_change(index, change)))
+  in_full = able.filter(((_, allowed)) => allowed == change)
+  in_part = able.filter(((_, allowed)) => allowed != change)
+  @best_few(in_full) + @best_few(in_part)
 }
 
 // Moves about this many bytes, and enough to complete the receiver's last slot, since part of one
