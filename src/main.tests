@@ -596,3 +596,59 @@ test "a store isn't left to lose data for room that the other doesn't need" with
     """
   with_tool(() => expect_advice(plan, printed, advised, exit_code: 1))
 }
+
+test "with nothing to suggest, the advice names each store that's short of its `least`"
+    with scenarios {
+  plan = """
+    store hk size 1kB packet 100B protected least 1KiB
+    store cam size 500B packet 100B overwrite least 150B
+    store ais size 100B packet 100B overwrite least 200B
+    observe cam at 0s for 1s rate 800bps
+    """
+  printed = """
+    There are no contacts.
+
+    Stores, with their packets at 00:00:01
+    store  mode       size  peak fill  last fill  produced  confirmed  stored  overwritten  refused
+    hk     protected   1kB         0%         0%         0          0       0            0        0
+    cam    overwrite  500B        20%        20%         1          0       1            0        0
+    ais    overwrite  100B         0%         0%         0          0       0            0        0
+
+    Nothing is lost.
+    """
+  advised = """
+    No better division of the 1.6kB was found.
+    hk has 1kB, short of its least of 1KiB.
+    ais has 100B, short of its least of 200B.
+    """
+  with_tool(() => expect_advice(plan, printed, advised, exit_code: 0))
+}
+
+// Bringing ais up to its least would make sar refuse more.
+test "a short store is named before the line that says no division is enough" with scenarios {
+  plan = """
+    store sar size 500B packet 100B protected
+    store ais size 100B packet 100B overwrite least 300B
+    observe sar at 0s for 9s rate 800bps
+    observe ais at 0s for 9s rate 800bps
+    """
+  printed = """
+    There are no contacts.
+
+    Stores, with their packets at 00:00:09
+    store  mode       size  peak fill  last fill  produced  confirmed  stored  overwritten  refused
+    sar    protected  500B       100%       100%         9          0       5            0        4
+    ais    overwrite  100B       100%       100%         9          0       1            8        0
+
+    Lost: 1.2kB
+    store  cause        packets  size  observed from        to
+    sar    refused      5-8      400B       00:00:05  00:00:09
+    ais    overwritten  0-7      800B       00:00:00  00:00:08
+    """
+  advised = """
+    No better division of the 600B was found.
+    ais has 100B, short of its least of 300B.
+    No division can save it all: the instruments produce 1.2kB more than the contacts can carry and the memory can hold.
+    """
+  with_tool(() => expect_advice(plan, printed, advised, exit_code: 1))
+}
