@@ -85,3 +85,33 @@ test "what the contacts can carry counts toward whether a division could be enou
   expect advice_text(plan, current, none).contains("produce 1kB more") == (seconds == 2)
   expect advice_text(plan, current, none).contains("No division can") == (seconds == 2)
 }
+
+test "with no suggestion, the advice names just the short stores, in order and exactly" {
+  var plans_with_several = 0
+  for seed in 0..300 {
+    world = worlds.random_world_with_promises(u64(seed))
+    var short = List<(Text, Int, Int)>()
+    for index, device in world.devices {
+      if device.least is some(least) and device.size < least {
+        short.push(("s{index}", device.size, least))
+      }
+    }
+
+    plan = plan_file.parse(world.plan_text())
+    current = Trial.of(plan, plan.sizes, simulation.run(plan, plan.sizes, :pointers))
+    text = advice_text(plan, current, none)
+    lines = text.lines()
+    expect lines.filter_map(line => read_short_store(line)) == short
+    expect lines[1..short.size + 1].all(line => read_short_store(line) is not none)
+    if short.size > 1 { plans_with_several += 1 }
+  }
+
+  expect plans_with_several >= 5
+}
+
+// The store's name, size and least, if the line says that one is short.
+fn read_short_store(line: Str) -> (Text, Int, Int)? {
+  (name, sizes) = (try line.strip_suffix(".")).cut_text(" has ")
+  (size, least) = (try sizes).cut_text(", short of its least of ")
+  ("{name}", Int(try units.parse_bytes(size)), Int(try units.parse_bytes(try least)))
+}
