@@ -1,7 +1,7 @@
 # Notes
 
 ## Open questions about the spec
-- **Should a store be brought up to its `least` when that does no good?** Here it isn't, since rule 6 outranks the promise. If each division that gives every store its least size does no better than the plan's own sizes, or makes a protected store lose more, the report says only that no better division was found. So it doesn't tell the operator that a store is still short of its `least`.
+None.
 
 ## Rules that must always hold
 1. A protected store never erases a packet that the ground hasn't confirmed. When it's full it refuses new packets, and only then.
@@ -14,9 +14,10 @@
 8. A packet that the ground has is never sent again, and each miss causes at most one repeat.
 9. `reports` and `delay` cost a plan that uses neither of them nothing: they don't change what it prints, or slow it down.
 10. No suggestion gives a store less than its least size, which is its `least` or one packet, whichever is more.
-11. `least` changes nothing in a report but the suggestion, and nothing at all in the report of a plan that doesn't use it.
+11. `least` changes nothing in a report but the advice, and nothing at all in the report of a plan that doesn't use it.
 12. A suggestion that makes stores lose more saves over a tenth of what they newly lose.
 13. No plain move improves on the advice. README.md says what a plain move is.
+14. When nothing is suggested, the advice names every store that's short of its `least`.
 
 ## Other rules
 - A packet counts as confirmed once it arrives intact, even if it's overwritten, or the plan ends, before the satellite hears so.

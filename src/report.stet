@@ -144,11 +144,25 @@ fn suggestion_section(plan: Plan, current: Trial, better: Trial) -> Text {
   )
 }
 
+fn no_suggestion_text(plan: Plan) -> Text {
+  var text = "No better division of the {units.exact_size(plan.memory())} was found.\n"
+  for index, instrument in plan.instruments {
+    size = plan.sizes[index]
+    least = plan.least_sizes[index]
+    if size < least {
+      text.add("{instrument.name} has {units.exact_size(size)}, ")
+      text.add("short of its least of {units.exact_size(least)}.\n")
+    }
+  }
+
+  text
+}
+
 pub fn advice_text(plan: Plan, current: Trial, suggestion: Trial?) -> Text {
   var text = if suggestion is some(better) {
     suggestion_section(plan, current, better)
   } else {
-    "No better division of the {units.exact_size(plan.memory())} was found.\n"
+    no_suggestion_text(plan)
   }
 
   excess = plan.produced_bytes() - plan.memory() - plan.contacts.sum(contact => contact.capacity())
