@@ -8,7 +8,7 @@
 It exits with 0 if nothing is lost, 1 if something is, 2 for a mistake in the plan or a plan that's too large (NOTES.md has the limits), and 3 if the report couldn't be written. `-` reads the plan from standard input.
 
 - `--quick` moves only the pointers, and prints the same report. Use it for a long plan, or for stores that are larger than your computer's memory, which a normal run has to refuse.
-- `--no-advice` skips the search for a better division.
+- `--no-advice` skips the search for a better division, and the lines that name short stores.
 
 On four cores, packets go through at about 8GB a second. The search takes about 2 seconds for a week with eight stores, and 2 minutes for a year. Its time grows with the square of the stores, so a week with 32 of them can take most of a minute. With `reports 1s` and delays of hours, a week of passes takes a tenth of a second with `--quick`, and about 6 seconds with the search.
 
@@ -78,7 +78,9 @@ A `store` line can also have `least SIZE`, in any order among its other fields:
 
 A suggested division gives that store at least this size, and every store at least one packet. The plan itself still runs with `size`. `least` can't be `0B`, and the stores' least sizes can't add up to more than the memory.
 
-If `least` is more than `size`, a suggestion takes the room from the other stores. It still has to do better than the plan's own sizes, without a protected store losing more. So "No better division" doesn't mean that each store already has its `least`.
+If `least` is more than `size`, a suggestion takes the room from the other stores. It still has to do better than the plan's own sizes, without a protected store losing more. If there's no such division, the line "No better division" is followed by one for each store that's short, in the plan's order:
+
+    ais has 100MB, short of its least of 200MB.
 
 A `contact` line can also have these, in any order among its other fields:
 
@@ -95,6 +97,20 @@ Each store has three pointers: how far it has **recorded**, how far it has **sen
 
 Each second of a contact goes first to the store that would overflow soonest, by its instrument's schedule. That time counts only the store's backlog, from its oldest waiting packet on. Earlier packets that were sent but not released count as free room, even at a station with no uplink, so a protected store may refuse packets before then. A store sends its repeats before its new data, and recording carries on meanwhile.
 
+## The advice
+A suggested division uses the same memory, gives each store its least size, makes no protected store lose more, and is better than the plan's own sizes.
+
+**Moved loss counts a tenth extra.** Each byte that a store loses beyond what it loses with the plan's own sizes counts as 1.1 bytes, with no rounding. One division is better than another if it loses less by this count, or as little with a lower highest peak. So saving exactly a tenth of the loss that's moved isn't enough. The report prints true bytes.
+
+**No plain move is left.** A plain move cuts every store that loses nothing to the bytes that it held at its peak, or cuts every such store to twice those bytes. It raises none of them, and takes none below its least size. It gives all the freed room to any one store that loses data. From the suggested division, or from the plan's own sizes if there's none, no plain move gives a better division that could be suggested.
+
+**The search can still miss a better division,** even a much better one, so "No better division" doesn't mean that there is none. Besides plain moves, it tries sizes that follow the peaks, and a limited number of moves between two stores, and it keeps only what helps. So it can miss a saving that needs:
+- room from many stores, when another that loses nothing can't be cut without harm, or when they lose data themselves
+- several stores to grow at once
+- one narrow range of sizes, or a step that makes things worse at first.
+
+Nor need it find the lowest peak. A suggestion can leave a store with no margin, or give up most of an unprotected instrument's data. Use `least` to keep a margin or a share.
+
 ## What's proved, and what's tested
 The proofs begin with a plan that has been read, and end with the numbers that the report is made from. They cover runs that finish, and don't rule out a panic. The numbers below are those of the rules in NOTES.md.
 
@@ -103,7 +119,7 @@ The proofs begin with a plan that has been read, and end with the numbers that t
 3. **The account.** At the end of a run, each store has been offered every packet that its instrument's observations make, and that many are confirmed, still stored, overwritten or refused. The overwritten and refused ranges name exactly the packets that were.
 4. **Confirmation.** A store confirms just the packets that it sent and that weren't missed. Without `--quick`, each of them goes through the ground's check first. Which packets a fade damages is only tested.
 5. **The link.** In every second of a contact, the link goes to a store that overflows no later than any other that can send. The overflow time is the first second at which the schedule would make the backlog larger than the store. The link is left idle only if no store has a new or requested packet that was ready at the start of that second, and would end within the contact. The order of stores that tie is only tested.
-6. **Advice.** A suggested division adds up to the same memory, and gives no store less than its least size (rule 10). Its figures come from simulating it. Three more things are checked on every run, before a division is suggested: every store has room for a packet, no protected store loses more than with the plan's own sizes, and the plan loses less, or as little with a lower highest peak. Nothing is proved about finding a division. The search can miss a large saving, so "No better division" doesn't mean that there is none. REVIEWS.md has an example.
+6. **Advice.** A suggested division adds up to the same memory, and gives no store less than its least size (rule 10). Its figures come from simulating it. Three more things are checked on every run, before a division is suggested: every store has room for a packet, no protected store loses more than with the plan's own sizes, and it's better, with moved loss counting a tenth extra. It's also checked that a store that loses data peaks at 100%, and it follows that a suggestion saves over a tenth of any loss that it moves (rule 12). No plain move improves on the advice (rule 13). That proof shares the search's code for a plain move's sizes, and that those are the sizes described above is only tested. Nothing else is proved about finding a division.
 7. **News.** The news that a packet arrived or was missed is ready once its last bit is down and its contact's delay has passed. Only a report releases a packet as confirmed, or queues its repeat. Each report acts on all the news that's ready, and on no other. This relies on the reports coming at the plan's times, which is only tested.
 8. **Repeats.** A store sends only packets that it still holds and the ground lacks. A packet that's sent stops waiting, and only waits again when a report tells that this sending was missed.
 
@@ -114,11 +130,12 @@ Checked at run time, except with `--quick`: each packet that's confirmed passes 
 Only tested:
 - The rest of the simulation, which is compared with a packet-by-packet model on random plans: fades, ties, when the ground reports, how long a store keeps the link, the split between new data and repeats, and the fill levels and peaks.
 - That `--quick` gives the same outcome as real packets. The advice relies on this, since its trials move only the pointers.
-- That the search finds a suggestion, on plans that are built from a division that's known to be better.
+- That the search finds a suggestion, on plans that are built from a division that's known to be better. test/advice.sh runs it on plans of up to 400 stores.
+- That the advice names just the stores that are short of their `least`, when nothing is suggested (rule 14).
 - Reading the options and the plan, including each store's least size, and refusing a plan that's too large or promises more than its memory. test/limits.sh runs the most observations, contacts and promised memory that a plan can have.
 - That a simulation's time keeps in step with the plan's size. test/speed.sh runs many missed packets and many stores, and test/news.sh runs weeks of frequent reports and long delays.
-- That a plan with neither `reports` nor `delay` prints what it did before they were added. Its speed was only compared by hand.
-- That `least` changes only the suggestion, and that a plan without it prints what it did before it was added.
+- That a plan with neither `reports` nor `delay` prints what it did before they were added, up to the advice. Its speed was only compared by hand.
+- That `least` changes only the advice, and that one of a packet or less changes nothing.
 - What's printed, and the choice between exit codes 0 and 1. On random plans, the report's contacts, counts and lost ranges are read back and compared with the outcome.
 
 Nothing limits the number of lost ranges. Each takes about 400 bytes to print, and an overloaded store can add one in every second of contact, so a plan with tens of millions of them can still run out of memory, with exit code 102.
