@@ -119,9 +119,10 @@ The proofs begin with a plan that has been read, and end with the numbers that t
 3. **The account.** At the end of a run, each store has been offered every packet that its instrument's observations make, and that many are confirmed, still stored, overwritten or refused. The overwritten and refused ranges name exactly the packets that were.
 4. **Confirmation.** A store confirms just the packets that it sent and that weren't missed. Without `--quick`, each of them goes through the ground's check first. Which packets a fade damages is only tested.
 5. **The link.** In every second of a contact, the link goes to a store that overflows no later than any other that can send. The overflow time is the first second at which the schedule would make the backlog larger than the store. The link is left idle only if no store has a new or requested packet that was ready at the start of that second, and would end within the contact. The order of stores that tie is only tested.
-6. **Advice.** A suggested division adds up to the same memory, and gives no store less than its least size (rule 10). Its figures come from simulating it. Three more things are checked on every run, before a division is suggested: every store has room for a packet, no protected store loses more than with the plan's own sizes, and it's better, with moved loss counting a tenth extra. It's also checked that a store that loses data peaks at 100%, and it follows that a suggestion saves over a tenth of any loss that it moves (rule 12). No plain move improves on the advice (rule 13). That proof shares the search's code for a plain move's sizes, and that those are the sizes described above is only tested. Nothing else is proved about finding a division.
-7. **News.** The news that a packet arrived or was missed is ready once its last bit is down and its contact's delay has passed. Only a report releases a packet as confirmed, or queues its repeat. Each report acts on all the news that's ready, and on no other. This relies on the reports coming at the plan's times, which is only tested.
-8. **Repeats.** A store sends only packets that it still holds and the ground lacks. A packet that's sent stops waiting, and only waits again when a report tells that this sending was missed.
+6. **News.** The news that a packet arrived or was missed is ready once its last bit is down and its contact's delay has passed. Only a report releases a packet as confirmed, or queues its repeat. Each report acts on all the news that's ready, and on no other. This relies on the reports coming at the plan's times, which is only tested.
+7. **Repeats.** A store sends only packets that it still holds and the ground lacks. A packet that's sent stops waiting, and only waits again when a report tells that this sending was missed.
+8. **Advice.** A suggested division adds up to the same memory, and gives no store less than its least size. Its figures come from simulating it. Three more things are checked on every run, before a division is suggested: every store has room for a packet, no protected store loses more than with the plan's own sizes, and it's better, with moved loss counting a tenth extra. It's also checked that a store that loses data peaks at 100%, and it follows that a suggestion saves over a tenth of any loss that it moves.
+9. **Plain moves.** No plain move improves on the advice. That proof shares the search's code for a plain move's sizes, and that those are the sizes described above is only tested. Nothing else is proved about finding a division.
 
 It's also proved that a run exits with 0 or 1 only if all that it printed was written.
 
@@ -131,11 +132,11 @@ Only tested:
 - The rest of the simulation, which is compared with a packet-by-packet model on random plans: fades, ties, when the ground reports, how long a store keeps the link, the split between new data and repeats, and the fill levels and peaks.
 - That `--quick` gives the same outcome as real packets. The advice relies on this, since its trials move only the pointers.
 - That the search finds a suggestion, on plans that are built from a division that's known to be better. test/advice.sh runs it on plans of up to 400 stores.
-- That the advice names just the stores that are short of their `least`, when nothing is suggested (rule 14).
+- That the advice names just the stores that are short of their `least`, when nothing is suggested (rule 10).
 - Reading the options and the plan, including each store's least size, and refusing a plan that's too large or promises more than its memory. test/limits.sh runs the most observations, contacts and promised memory that a plan can have.
 - That a simulation's time keeps in step with the plan's size. test/speed.sh runs many missed packets and many stores, and test/news.sh runs weeks of frequent reports and long delays.
 - That a plan with neither `reports` nor `delay` prints what it did before they were added, up to the advice. Its speed was only compared by hand.
-- That `least` changes only the advice, and that one of a packet or less changes nothing.
+- That `least` changes only the advice (rule 11), and that one of a packet or less changes nothing.
 - What's printed, and the choice between exit codes 0 and 1. On random plans, the report's contacts, counts and lost ranges are read back and compared with the outcome.
 
 Nothing limits the number of lost ranges. Each takes about 400 bytes to print, and an overloaded store can add one in every second of contact, so a plan with tens of millions of them can still run out of memory, with exit code 102.
