@@ -1,6 +1,27 @@
 // These tests run the real main on a simulated machine.
 import server/scenarios { CommandResult, run_command }
 
+fn with_tool(scene: fn()) {
+  scenarios.run(main, autostart: false, files: [("lossy.plan", lossy_plan)], scene)
+}
+
+// Expects the same report from real packets and from --quick.
+fn expect_report(plan: Str, printed: Str, exit_code: u8) {
+  for quick in ["", "--quick "] {
+    expect run_command("--no-advice {quick}-", input: plan)
+      == CommandResult { exit_code, stdout: "{printed}\n" }
+  }
+}
+
+// Expects the same report with and without the advice that follows it.
+fn expect_advice(plan: Str, printed: Str, advised: Str, exit_code: u8) {
+  expect_report(plan, printed, exit_code)
+  for quick in ["", "--quick "] {
+    expect run_command("{quick}-", input: plan)
+      == CommandResult { exit_code, stdout: "{printed}\n\n{advised}\n" }
+  }
+}
+
 // A packet is 1kB, so 8kbps is one packet a second.
 const lossy_plan = """
   store camera size 10kB packet 1kB overwrite
@@ -33,17 +54,6 @@ const lossy_report = """
   camera  overwritten  0-4       5kB       00:00:00  00:00:05
   """
 
-fn with_tool(scene: fn()) {
-  scenarios.run(main, autostart: false, files: [("lossy.plan", lossy_plan)], scene)
-}
-
-test "a plan that loses data" with scenarios {
-  with_tool(() => {
-    expect run_command("--no-advice {each("", "--quick ")}lossy.plan")
-      == CommandResult { exit_code: 1, stdout: lossy_report + "\n" }
-  })
-}
-
 // The camera needs 15 slots and the radar 8, and 20 with 10 would put the radar at 80%.
 const lossy_advice = """
   A better division of the 30kB loses nothing
@@ -52,15 +62,19 @@ const lossy_advice = """
   radar       20kB       11kB       40%        72%        0B         0B
   """
 
-test "the advice follows the report" with scenarios {
-  with_tool(() => {
-    expect run_command("lossy.plan")
-      == CommandResult { exit_code: 1, stdout: "{lossy_report}\n\n{lossy_advice}\n" }
-  })
+// Two 500B stores with these extra fields. The camera makes this many packets, and the tracker one.
+fn tracker_plan(camera_fields: Str, tracker_fields: Str, packets: Int = 9) -> Text {
+  """
+    store cam size 500B packet 100B overwrite {camera_fields}
+    store ais size 500B packet 100B overwrite {tracker_fields}
+    observe cam at 0s for {packets}s rate 800bps
+    observe ais at 0s for 1s rate 800bps
+    contact G at 20s for 10s rate 800bps
+    """
 }
 
-// Two stores with no contacts, whose instruments produce this many packets.
-fn advice_for(first: Int, second: Int) -> Text {
+// All that's printed for two stores with no contacts, whose instruments produce this many packets.
+fn two_store_report(first: Int, second: Int) -> Text {
   plan = """
     store a size 10kB packet 1kB overwrite
     store b size 10kB packet 1kB protected
@@ -70,14 +84,19 @@ fn advice_for(first: Int, second: Int) -> Text {
   run_command("-", input: plan).stdout
 }
 
-test "the advice says what it gains, and when no division is enough" with scenarios {
+// ## The report and its exit code
+
+test "a plan that loses data" with scenarios {
   with_tool(() => {
-    expect advice_for(8, 2).contains("of the 20kB lowers the highest peak from 80% to 50%\n")
-    expect advice_for(5, 5).ends_with("\nNo better division of the 20kB was found.\n")
-    expect advice_for(21, 2).contains("of the 20kB saves 8kB, and still loses 3kB\n")
-    expect advice_for(21, 2)
-      .contains("No division can save it all: the instruments produce 3kB more")
-    expect not advice_for(18, 2).contains("No division can")
+    expect run_command("--no-advice {each("", "--quick ")}lossy.plan")
+      == CommandResult { exit_code: 1, stdout: lossy_report + "\n" }
+  })
+}
+
+test "a plan that loses nothing exits with 0" with scenarios {
+  with_tool(() => {
+    done = run_command("-", input: "store a size 2kB packet 1kB protected")
+    expect done.exit_code == 0 and done.stdout.contains("Nothing is lost.\n")
   })
 }
 
@@ -90,12 +109,7 @@ test "a protected store with no contacts keeps its first packets" with scenarios
   })
 }
 
-test "a plan that loses nothing exits with 0" with scenarios {
-  with_tool(() => {
-    done = run_command("-", input: "store a size 2kB packet 1kB protected")
-    expect done.exit_code == 0 and done.stdout.contains("Nothing is lost.\n")
-  })
-}
+// ## Refusals
 
 test "bad input exits with 2, and prints no report" with scenarios {
   with_tool(() => {
@@ -109,13 +123,41 @@ test "bad input exits with 2, and prints no report" with scenarios {
   })
 }
 
-// Expects the same report from real packets and from --quick.
-fn expect_report(plan: Str, printed: Str, exit_code: u8) {
-  for quick in ["", "--quick "] {
-    expect run_command("--no-advice {quick}-", input: plan)
-      == CommandResult { exit_code, stdout: "{printed}\n" }
-  }
+test "a mistake in `reports` exits with 2, and names its line" with scenarios {
+  no_uplink = """
+    store a size 1kB packet 100B protected
+    contact Troll at 0s for 1m rate 800bps no-uplink reports 10s
+    """
+  zero = """
+    store a size 1kB packet 100B protected
+    contact G at 0s for 1m rate 800bps delay 0s reports 2m
+    contact G at 1m for 1m rate 800bps reports 0s
+    """
+  with_tool(() => {
+    expect run_command("-", input: no_uplink) == CommandResult {
+      exit_code: 2,
+      stderr: "recorder: line 2: a contact with `no-uplink` can't have `reports`\n",
+    }
+
+    expect run_command("-", input: zero)
+      == CommandResult { exit_code: 2, stderr: "recorder: line 3: `reports` can't be zero\n" }
+  })
 }
+
+test "a mistake in the least sizes exits with 2, even with no advice" with scenarios {
+  arguments = each("-", "--no-advice -")
+  with_tool(() => {
+    expect run_command(arguments, input: tracker_plan("least 901B", "")) == CommandResult {
+      exit_code: 2,
+      stderr: "recorder: the stores' least sizes add up to 1.001kB, but the memory is only 1kB\n",
+    }
+
+    expect run_command(arguments, input: tracker_plan("least 200B", "least 0B"))
+      == CommandResult { exit_code: 2, stderr: "recorder: line 2: `least` can't be zero\n" }
+  })
+}
+
+// ## The ground's reports, and news that takes time
 
 test "reports let a protected store reuse its slots within a contact" with scenarios {
   plan = """
@@ -137,23 +179,27 @@ test "reports let a protected store reuse its slots within a contact" with scena
   with_tool(() => expect_report(plan, printed, exit_code: 0))
 }
 
-test "each miss is repeated once, even a repeat's, and the last news comes too late"
-    with scenarios {
+test "each contact counts its reports from its own start" with scenarios {
   plan = """
-    store a size 1kB packet 100B protected
-    observe a at 0s for 6s rate 800bps
-    contact G at 10s for 12s rate 800bps reports 1s delay 3s
-    fade at 11s for 1s
-    fade at 15s for 1s
+    store camera size 800B packet 100B overwrite
+    store health size 300B packet 50B protected
+    observe camera at 0s for 6s rate 800bps every 17s times 2
+    observe health at 0s for 30s rate 200bps
+    contact G at 5s for 8s rate 1200bps reports 3s delay 1s every 17s times 2
+    fade at 6s for 1s every 17s times 2
     """
   printed = """
     Contacts
-    start     station  carried        store   new  repeats  missed  fill before  after
-    00:00:10  G        800B of 1.2kB  a      600B     200B    200B          60%    50%
+    start     station  carried         store    new  repeats  missed  fill before  after
+    00:00:05  G        1.1kB of 1.2kB  camera  600B     200B    200B          62%    12%
+                                       health  300B      50B     50B          33%    16%
+    00:00:22  G        1.2kB of 1.2kB  camera  600B     200B    200B          75%    12%
+                                       health  400B        -       -         100%    33%
 
-    Stores, with their packets at 00:00:22
-    store  mode       size  peak fill  last fill  produced  confirmed  stored  overwritten  refused
-    a      protected   1kB        60%        50%         6          6       0            0        0
+    Stores, with their packets at 00:00:30
+    store   mode       size  peak fill  last fill  produced  confirmed  stored  overwritten  refused
+    camera  overwrite  800B        75%        12%        12         12       0            0        0
+    health  protected  300B       100%        33%        15         14       1            0        0
 
     Nothing is lost.
     """
@@ -182,6 +228,29 @@ test "a report says nothing of a packet that's still on its way down" with scena
     a      refused  11-11    150B       00:00:11  00:00:12
     """
   with_tool(() => expect_report(plan, printed, exit_code: 1))
+}
+
+test "each miss is repeated once, even a repeat's, and the last news comes too late"
+    with scenarios {
+  plan = """
+    store a size 1kB packet 100B protected
+    observe a at 0s for 6s rate 800bps
+    contact G at 10s for 12s rate 800bps reports 1s delay 3s
+    fade at 11s for 1s
+    fade at 15s for 1s
+    """
+  printed = """
+    Contacts
+    start     station  carried        store   new  repeats  missed  fill before  after
+    00:00:10  G        800B of 1.2kB  a      600B     200B    200B          60%    50%
+
+    Stores, with their packets at 00:00:22
+    store  mode       size  peak fill  last fill  produced  confirmed  stored  overwritten  refused
+    a      protected   1kB        60%        50%         6          6       0            0        0
+
+    Nothing is lost.
+    """
+  with_tool(() => expect_report(plan, printed, exit_code: 0))
 }
 
 test "late news comes after the news of newer packets" with scenarios {
@@ -238,86 +307,93 @@ test "packets are overwritten while their news is on its way" with scenarios {
   with_tool(() => expect_report(plan, printed, exit_code: 1))
 }
 
-test "each contact counts its reports from its own start" with scenarios {
+// ## What the advice says
+
+test "the advice follows the report" with scenarios {
+  with_tool(() => {
+    expect run_command("lossy.plan")
+      == CommandResult { exit_code: 1, stdout: "{lossy_report}\n\n{lossy_advice}\n" }
+  })
+}
+
+test "the advice says what it gains, and when no division is enough" with scenarios {
+  with_tool(() => {
+    expect two_store_report(8, 2).contains("of the 20kB lowers the highest peak from 80% to 50%\n")
+    expect two_store_report(5, 5).ends_with("\nNo better division of the 20kB was found.\n")
+    expect two_store_report(21, 2).contains("of the 20kB saves 8kB, and still loses 3kB\n")
+    expect two_store_report(21, 2)
+      .contains("No division can save it all: the instruments produce 3kB more")
+    expect not two_store_report(18, 2).contains("No division can")
+  })
+}
+
+// ## Moved loss
+
+// At best a division saves 10B for each 100B that cam would lose, which is only a tenth.
+test "saving exactly a tenth of the loss that's moved isn't enough" with scenarios {
   plan = """
-    store camera size 800B packet 100B overwrite
-    store health size 300B packet 50B protected
-    observe camera at 0s for 6s rate 800bps every 17s times 2
-    observe health at 0s for 30s rate 200bps
-    contact G at 5s for 8s rate 1200bps reports 3s delay 1s every 17s times 2
-    fade at 6s for 1s every 17s times 2
+    store cam size 1kB packet 100B overwrite
+    store ais size 320B packet 110B overwrite
+    observe cam at 0s for 10s rate 800bps
+    observe ais at 0s for 12s rate 880bps
+    contact G at 20s for 20s rate 800bps
     """
   printed = """
     Contacts
-    start     station  carried         store    new  repeats  missed  fill before  after
-    00:00:05  G        1.1kB of 1.2kB  camera  600B     200B    200B          62%    12%
-                                       health  300B      50B     50B          33%    16%
-    00:00:22  G        1.2kB of 1.2kB  camera  600B     200B    200B          75%    12%
-                                       health  400B        -       -         100%    33%
+    start     station  carried       store   new  repeats  missed  fill before  after
+    00:00:20  G        1.2kB of 2kB  cam     1kB        -       -         100%     0%
+                                     ais    220B        -       -         100%     0%
 
-    Stores, with their packets at 00:00:30
-    store   mode       size  peak fill  last fill  produced  confirmed  stored  overwritten  refused
-    camera  overwrite  800B        75%        12%        12         12       0            0        0
-    health  protected  300B       100%        33%        15         14       1            0        0
+    Stores, with their packets at 00:00:40
+    store  mode       size  peak fill  last fill  produced  confirmed  stored  overwritten  refused
+    cam    overwrite   1kB       100%         0%        10         10       0            0        0
+    ais    overwrite  320B       100%         0%        12          2       0           10        0
 
-    Nothing is lost.
+    Lost: 1.1kB
+    store  cause        packets   size  observed from        to
+    ais    overwritten  0-9      1.1kB       00:00:00  00:00:10
     """
-  with_tool(() => expect_report(plan, printed, exit_code: 0))
-}
-
-test "a mistake in `reports` exits with 2, and names its line" with scenarios {
-  no_uplink = """
-    store a size 1kB packet 100B protected
-    contact Troll at 0s for 1m rate 800bps no-uplink reports 10s
+  advised = """
+    No better division of the 1.32kB was found.
     """
-  zero = """
-    store a size 1kB packet 100B protected
-    contact G at 0s for 1m rate 800bps delay 0s reports 2m
-    contact G at 1m for 1m rate 800bps reports 0s
+  with_tool(() => expect_advice(plan, printed, advised, exit_code: 1))
+}
+
+// Here cam would lose 100B to save 11B in all, which is more than a tenth.
+test "saving over a tenth of the moved loss is enough, and is printed in true bytes"
+    with scenarios {
+  plan = """
+    store cam size 1kB packet 100B overwrite least 900B
+    store ais size 233B packet 111B overwrite
+    observe cam at 0s for 10s rate 800bps
+    observe ais at 0s for 12s rate 888bps
+    contact G at 20s for 20s rate 800bps
     """
-  with_tool(() => {
-    expect run_command("-", input: no_uplink) == CommandResult {
-      exit_code: 2,
-      stderr: "recorder: line 2: a contact with `no-uplink` can't have `reports`\n",
-    }
+  printed = """
+    Contacts
+    start     station  carried       store   new  repeats  missed  fill before  after
+    00:00:20  G        1.2kB of 2kB  cam     1kB        -       -         100%     0%
+                                     ais    222B        -       -         100%     0%
 
-    expect run_command("-", input: zero)
-      == CommandResult { exit_code: 2, stderr: "recorder: line 3: `reports` can't be zero\n" }
-  })
-}
+    Stores, with their packets at 00:00:40
+    store  mode       size  peak fill  last fill  produced  confirmed  stored  overwritten  refused
+    cam    overwrite   1kB       100%         0%        10         10       0            0        0
+    ais    overwrite  233B       100%         0%        12          2       0           10        0
 
-// Two 500B stores with these extra fields. The camera makes this many packets, and the tracker one.
-fn tracker_plan(camera_fields: Str, tracker_fields: Str, packets: Int = 9) -> Text {
-  """
-    store cam size 500B packet 100B overwrite {camera_fields}
-    store ais size 500B packet 100B overwrite {tracker_fields}
-    observe cam at 0s for {packets}s rate 800bps
-    observe ais at 0s for 1s rate 800bps
-    contact G at 20s for 10s rate 800bps
+    Lost: 1.1kB
+    store  cause        packets   size  observed from        to
+    ais    overwritten  0-9      1.1kB       00:00:00  00:00:10
     """
+  advised = """
+    A better division of the 1.233kB saves 11B, and still loses 1kB
+    store  size now  suggested  peak now  suggested  lost now  suggested
+    cam         1kB       900B      100%       100%        0B       100B
+    ais        233B       333B      100%       100%     1.1kB       999B
+    """
+  with_tool(() => expect_advice(plan, printed, advised, exit_code: 1))
 }
 
-test "a mistake in the least sizes exits with 2, even with no advice" with scenarios {
-  arguments = each("-", "--no-advice -")
-  with_tool(() => {
-    expect run_command(arguments, input: tracker_plan("least 901B", "")) == CommandResult {
-      exit_code: 2,
-      stderr: "recorder: the stores' least sizes add up to 1.001kB, but the memory is only 1kB\n",
-    }
-
-    expect run_command(arguments, input: tracker_plan("least 200B", "least 0B"))
-      == CommandResult { exit_code: 2, stderr: "recorder: line 2: `least` can't be zero\n" }
-  })
-}
-
-// Expects the same report with and without the advice that follows it.
-fn expect_advice(plan: Str, printed: Str, advised: Str, exit_code: u8) {
-  expect_report(plan, printed, exit_code)
-  for quick in ["", "--quick "] {
-    expect run_command("{quick}-", input: plan)
-      == CommandResult { exit_code, stdout: "{printed}\n\n{advised}\n" }
-  }
-}
+// ## Least sizes
 
 test "a store shrinks as far as its `least`, and not at all if that's its size" with scenarios {
   printed = """
@@ -441,161 +517,7 @@ test "least sizes can take exactly the memory, and needn't be whole packets" wit
   with_tool(() => expect_advice(plan, printed, advised, exit_code: 1))
 }
 
-// At best a division saves 10B for each 100B that cam would lose, which is only a tenth.
-test "saving exactly a tenth of the loss that's moved isn't enough" with scenarios {
-  plan = """
-    store cam size 1kB packet 100B overwrite
-    store ais size 320B packet 110B overwrite
-    observe cam at 0s for 10s rate 800bps
-    observe ais at 0s for 12s rate 880bps
-    contact G at 20s for 20s rate 800bps
-    """
-  printed = """
-    Contacts
-    start     station  carried       store   new  repeats  missed  fill before  after
-    00:00:20  G        1.2kB of 2kB  cam     1kB        -       -         100%     0%
-                                     ais    220B        -       -         100%     0%
-
-    Stores, with their packets at 00:00:40
-    store  mode       size  peak fill  last fill  produced  confirmed  stored  overwritten  refused
-    cam    overwrite   1kB       100%         0%        10         10       0            0        0
-    ais    overwrite  320B       100%         0%        12          2       0           10        0
-
-    Lost: 1.1kB
-    store  cause        packets   size  observed from        to
-    ais    overwritten  0-9      1.1kB       00:00:00  00:00:10
-    """
-  advised = """
-    No better division of the 1.32kB was found.
-    """
-  with_tool(() => expect_advice(plan, printed, advised, exit_code: 1))
-}
-
-// Here cam would lose 100B to save 11B in all, which is more than a tenth.
-test "saving over a tenth of the moved loss is enough, and is printed in true bytes"
-    with scenarios {
-  plan = """
-    store cam size 1kB packet 100B overwrite least 900B
-    store ais size 233B packet 111B overwrite
-    observe cam at 0s for 10s rate 800bps
-    observe ais at 0s for 12s rate 888bps
-    contact G at 20s for 20s rate 800bps
-    """
-  printed = """
-    Contacts
-    start     station  carried       store   new  repeats  missed  fill before  after
-    00:00:20  G        1.2kB of 2kB  cam     1kB        -       -         100%     0%
-                                     ais    222B        -       -         100%     0%
-
-    Stores, with their packets at 00:00:40
-    store  mode       size  peak fill  last fill  produced  confirmed  stored  overwritten  refused
-    cam    overwrite   1kB       100%         0%        10         10       0            0        0
-    ais    overwrite  233B       100%         0%        12          2       0           10        0
-
-    Lost: 1.1kB
-    store  cause        packets   size  observed from        to
-    ais    overwritten  0-9      1.1kB       00:00:00  00:00:10
-    """
-  advised = """
-    A better division of the 1.233kB saves 11B, and still loses 1kB
-    store  size now  suggested  peak now  suggested  lost now  suggested
-    cam         1kB       900B      100%       100%        0B       100B
-    ais        233B       333B      100%       100%     1.1kB       999B
-    """
-  with_tool(() => expect_advice(plan, printed, advised, exit_code: 1))
-}
-
-test "a `least` just under a store's size doesn't hide a saving" with scenarios {
-  plan = """
-    store hk size 1250B packet 100B protected least 1kB
-    store gps size 1250B packet 100B protected least 1kB
-    store events size 1250B packet 100B protected least 1kB
-    store log size 1250B packet 100B protected least 1kB
-    store cam size 500kB packet 1kB overwrite
-    store radar size 1MB packet 1kB protected
-    observe cam at 0s for 30m rate 8kbps
-    observe radar at 0s for 5m rate 8kbps
-    contact G at 1h for 10m rate 50kbps
-    """
-  printed = """
-    Contacts
-    start     station  carried         store     new  repeats  missed  fill before  after
-    01:00:00  G        800kB of 3.7MB  hk          -        -       -           0%     0%
-                                       gps         -        -       -           0%     0%
-                                       events      -        -       -           0%     0%
-                                       log         -        -       -           0%     0%
-                                       cam     500kB        -       -         100%     0%
-                                       radar   300kB        -       -          30%     0%
-
-    Stores, with their packets at 01:10:00
-    store   mode         size  peak fill  last fill  produced  confirmed  stored  overwritten  refused
-    hk      protected  1.25kB         0%         0%         0          0       0            0        0
-    gps     protected  1.25kB         0%         0%         0          0       0            0        0
-    events  protected  1.25kB         0%         0%         0          0       0            0        0
-    log     protected  1.25kB         0%         0%         0          0       0            0        0
-    cam     overwrite   500kB       100%         0%     1,800        500       0        1,300        0
-    radar   protected     1MB        30%         0%       300        300       0            0        0
-
-    Lost: 1.3MB
-    store  cause        packets   size  observed from        to
-    cam    overwritten  0-1299   1.3MB       00:00:00  00:21:40
-    """
-  advised = """
-    A better division of the 1.505MB saves 701kB, and still loses 599kB
-    store   size now  suggested  peak now  suggested  lost now  suggested
-    hk        1.25kB        1kB        0%         0%        0B         0B
-    gps       1.25kB        1kB        0%         0%        0B         0B
-    events    1.25kB        1kB        0%         0%        0B         0B
-    log       1.25kB        1kB        0%         0%        0B         0B
-    cam        500kB    1.201MB      100%       100%     1.3MB      599kB
-    radar        1MB      300kB       30%       100%        0B         0B
-    """
-  with_tool(() => expect_advice(plan, printed, advised, exit_code: 1))
-}
-
-test "a store isn't left to lose data for room that the other doesn't need" with scenarios {
-  plan = """
-    store cam size 1500B packet 100B overwrite
-    store gps size 500B packet 100B protected
-    observe cam at 2s for 11s rate 800bps every 27s times 3
-    observe gps at 10s for 1s rate 800bps every 27s times 3
-    contact A at 13s for 3s rate 1600bps every 27s times 3 delay 6s
-    contact B at 0s for 6s rate 800bps every 27s times 3 no-uplink
-    fade at 40s for 1s
-    """
-  printed = """
-    Contacts
-    start     station        carried       store   new  repeats  missed  fill before  after
-    00:00:00  B (no uplink)  300B of 600B  cam    300B        -       -           0%    26%
-                                           gps       -        -       -           0%     0%
-    00:00:13  A              600B of 600B  cam    600B        -       -          73%    53%
-                                           gps       -        -       -          20%    20%
-    00:00:27  B (no uplink)  600B of 600B  cam    500B        -       -          53%    80%
-                                           gps    100B        -       -          20%    20%
-    00:00:40  A              600B of 600B  cam    600B        -    200B         100%    53%
-                                           gps       -        -       -          40%    20%
-    00:00:54  B (no uplink)  600B of 600B  cam    500B        -       -          53%    80%
-                                           gps    100B        -       -          20%    20%
-    00:01:07  A              600B of 600B  cam    600B        -       -         100%    53%
-                                           gps       -        -       -          40%    20%
-
-    Stores, with their packets at 00:01:10
-    store  mode        size  peak fill  last fill  produced  confirmed  stored  overwritten  refused
-    cam    overwrite  1.5kB       100%        53%        33         29       2            2        0
-    gps    protected   500B        40%        20%         3          2       1            0        0
-
-    Lost: 200B
-    store  cause        packets  size  observed from        to
-    cam    overwritten  14-15    200B       00:00:32  00:00:34
-    """
-  advised = """
-    A better division of the 2kB saves 100B, and still loses 100B
-    store  size now  suggested  peak now  suggested  lost now  suggested
-    cam       1.5kB      1.8kB      100%       100%      200B       100B
-    gps        500B       200B       40%       100%        0B         0B
-    """
-  with_tool(() => expect_advice(plan, printed, advised, exit_code: 1))
-}
+// ## Stores that are short of their `least`
 
 test "with nothing to suggest, the advice names each store that's short of its `least`"
     with scenarios {
@@ -649,6 +571,100 @@ test "a short store is named before the line that says no division is enough" wi
     No better division of the 600B was found.
     ais has 100B, short of its least of 300B.
     No division can save it all: the instruments produce 1.2kB more than the contacts can carry and the memory can hold.
+    """
+  with_tool(() => expect_advice(plan, printed, advised, exit_code: 1))
+}
+
+// ## Savings that the search has to find
+
+test "a store isn't left to lose data for room that the other doesn't need" with scenarios {
+  plan = """
+    store cam size 1500B packet 100B overwrite
+    store gps size 500B packet 100B protected
+    observe cam at 2s for 11s rate 800bps every 27s times 3
+    observe gps at 10s for 1s rate 800bps every 27s times 3
+    contact A at 13s for 3s rate 1600bps every 27s times 3 delay 6s
+    contact B at 0s for 6s rate 800bps every 27s times 3 no-uplink
+    fade at 40s for 1s
+    """
+  printed = """
+    Contacts
+    start     station        carried       store   new  repeats  missed  fill before  after
+    00:00:00  B (no uplink)  300B of 600B  cam    300B        -       -           0%    26%
+                                           gps       -        -       -           0%     0%
+    00:00:13  A              600B of 600B  cam    600B        -       -          73%    53%
+                                           gps       -        -       -          20%    20%
+    00:00:27  B (no uplink)  600B of 600B  cam    500B        -       -          53%    80%
+                                           gps    100B        -       -          20%    20%
+    00:00:40  A              600B of 600B  cam    600B        -    200B         100%    53%
+                                           gps       -        -       -          40%    20%
+    00:00:54  B (no uplink)  600B of 600B  cam    500B        -       -          53%    80%
+                                           gps    100B        -       -          20%    20%
+    00:01:07  A              600B of 600B  cam    600B        -       -         100%    53%
+                                           gps       -        -       -          40%    20%
+
+    Stores, with their packets at 00:01:10
+    store  mode        size  peak fill  last fill  produced  confirmed  stored  overwritten  refused
+    cam    overwrite  1.5kB       100%        53%        33         29       2            2        0
+    gps    protected   500B        40%        20%         3          2       1            0        0
+
+    Lost: 200B
+    store  cause        packets  size  observed from        to
+    cam    overwritten  14-15    200B       00:00:32  00:00:34
+    """
+  advised = """
+    A better division of the 2kB saves 100B, and still loses 100B
+    store  size now  suggested  peak now  suggested  lost now  suggested
+    cam       1.5kB      1.8kB      100%       100%      200B       100B
+    gps        500B       200B       40%       100%        0B         0B
+    """
+  with_tool(() => expect_advice(plan, printed, advised, exit_code: 1))
+}
+
+test "a `least` just under a store's size doesn't hide a saving" with scenarios {
+  plan = """
+    store hk size 1250B packet 100B protected least 1kB
+    store gps size 1250B packet 100B protected least 1kB
+    store events size 1250B packet 100B protected least 1kB
+    store log size 1250B packet 100B protected least 1kB
+    store cam size 500kB packet 1kB overwrite
+    store radar size 1MB packet 1kB protected
+    observe cam at 0s for 30m rate 8kbps
+    observe radar at 0s for 5m rate 8kbps
+    contact G at 1h for 10m rate 50kbps
+    """
+  printed = """
+    Contacts
+    start     station  carried         store     new  repeats  missed  fill before  after
+    01:00:00  G        800kB of 3.7MB  hk          -        -       -           0%     0%
+                                       gps         -        -       -           0%     0%
+                                       events      -        -       -           0%     0%
+                                       log         -        -       -           0%     0%
+                                       cam     500kB        -       -         100%     0%
+                                       radar   300kB        -       -          30%     0%
+
+    Stores, with their packets at 01:10:00
+    store   mode         size  peak fill  last fill  produced  confirmed  stored  overwritten  refused
+    hk      protected  1.25kB         0%         0%         0          0       0            0        0
+    gps     protected  1.25kB         0%         0%         0          0       0            0        0
+    events  protected  1.25kB         0%         0%         0          0       0            0        0
+    log     protected  1.25kB         0%         0%         0          0       0            0        0
+    cam     overwrite   500kB       100%         0%     1,800        500       0        1,300        0
+    radar   protected     1MB        30%         0%       300        300       0            0        0
+
+    Lost: 1.3MB
+    store  cause        packets   size  observed from        to
+    cam    overwritten  0-1299   1.3MB       00:00:00  00:21:40
+    """
+  advised = """
+    A better division of the 1.505MB saves 701kB, and still loses 599kB
+    store   size now  suggested  peak now  suggested  lost now  suggested
+    hk        1.25kB        1kB        0%         0%        0B         0B
+    gps       1.25kB        1kB        0%         0%        0B         0B
+    events    1.25kB        1kB        0%         0%        0B         0B
+    log       1.25kB        1kB        0%         0%        0B         0B
+    cam        500kB    1.201MB      100%       100%     1.3MB      599kB
+    radar        1MB      300kB       30%       100%        0B         0B
     """
   with_tool(() => expect_advice(plan, printed, advised, exit_code: 1))
 }
