@@ -1,5 +1,5 @@
 // These tests run the real main on a simulated machine.
-import server/scenarios { CommandResult, run_command }
+import server/scenarios { CommandResult, run_command, write_file }
 
 fn with_tool(scene: fn()) {
   scenarios.run(main, autostart: false, files: [("lossy.plan", lossy_plan)], scene)
@@ -109,12 +109,44 @@ test "a protected store with no contacts keeps its first packets" with scenarios
   })
 }
 
+test "a plan in a file with CR LF" with scenarios {
+  plan = """
+    # A time past one day, spare bytes in the store, and a padded last packet.
+    store radar protected packet 100B size 0.45kB
+    observe radar at 23h59m55s for 11s rate 400bps  # This makes five and a half packets.
+
+    contact Tromsø at 1d1m for 3s rate 0.8kbps
+    """
+  printed = """
+    Contacts
+    start        station  carried       store   new  repeats  missed  fill before  after
+    1d 00:01:00  Tromsø   300B of 300B  radar  300B        -       -         100%    25%
+
+    Stores, with their packets at 1d 00:01:03
+    store  mode       size  peak fill  last fill  produced  confirmed  stored  overwritten  refused
+    radar  protected  450B       100%        25%         6          3       1            0        2
+
+    Lost: 200B
+    store  cause    packets  size  observed from           to
+    radar  refused  4-5      200B    1d 00:00:03  1d 00:00:06
+
+    No better division of the 450B was found.
+    """
+  with_tool(() => {
+    write_file("plans/night.plan", "{plan}\n".replace("\n", "\r\n"))
+    expect run_command("plans/night.plan") == CommandResult { exit_code: 1, stdout: "{printed}\n" }
+  })
+}
+
 // ## Refusals
 
 test "bad input exits with 2, and prints no report" with scenarios {
   with_tool(() => {
-    expect run_command("x")
-      == CommandResult { exit_code: 2, stderr: "recorder: \"x\": no such file or folder\n" }
+    expect run_command("missing.plan") == CommandResult {
+      exit_code: 2,
+      stderr: "recorder: \"missing.plan\": no such file or folder\n",
+    }
+
     expect run_command("-", input: "")
       == CommandResult { exit_code: 2, stderr: "recorder: the plan has no stores\n" }
     expect run_command("-", input: "\nfade at 1s")
@@ -155,6 +187,77 @@ test "a mistake in the least sizes exits with 2, even with no advice" with scena
     expect run_command(arguments, input: tracker_plan("least 200B", "least 0B"))
       == CommandResult { exit_code: 2, stderr: "recorder: line 2: `least` can't be zero\n" }
   })
+}
+
+test "a contact can't overlap a repeat of another" with scenarios {
+  plan = """
+    store a size 1kB packet 100B protected
+    contact Kiruna at 0s for 10m rate 800bps every 95m times 3
+    contact Troll at 104m for 5m rate 800bps no-uplink
+    """
+  stderr = "recorder: line 3: at 01:44:00, this overlaps the contact on line 2\n"
+  with_tool(() => {
+    expect run_command("-", input: plan) == CommandResult { exit_code: 2, stderr }
+  })
+}
+
+// ## Which store gets the link
+
+// The link goes to busy, and not to full. Then a small packet takes the contact's end.
+test "the store that would overflow first gets the link" with scenarios {
+  plan = """
+    store full size 500B packet 50B overwrite
+    store busy size 2kB packet 200B overwrite
+    observe full at 0s for 5s rate 800bps
+    observe busy at 0s for 10s rate 800bps
+    observe busy at 2m for 16s rate 800bps
+    contact G at 1m for 7s rate 800bps
+    """
+  printed = """
+    Contacts
+    start     station  carried       store   new  repeats  missed  fill before  after
+    00:01:00  G        700B of 700B  full   100B        -       -         100%    80%
+                                     busy   600B        -       -          50%    20%
+
+    Stores, with their packets at 00:02:16
+    store  mode       size  peak fill  last fill  produced  confirmed  stored  overwritten  refused
+    full   overwrite  500B       100%        80%        10          2       8            0        0
+    busy   overwrite   2kB       100%       100%        13          3      10            0        0
+
+    Nothing is lost.
+    """
+  with_tool(() => expect_report(plan, printed, exit_code: 0))
+}
+
+// The contacts touch, two fades overlap, and one fade is outside any contact.
+test "stores that tie go by their backlog, and then in the plan's order" with scenarios {
+  plan = """
+    store a size 900B packet 150B protected
+    store b size 900B packet 150B overwrite
+    observe a at 0s for 3s rate 1200bps
+    observe b at 0s for 3s rate 1200bps
+    contact Second at 18s for 5s rate 800bps
+    contact First at 10s for 8s rate 800bps
+    fade at 12s for 2s
+    fade at 11s for 2s
+    fade at 1h for 1m
+    """
+  printed = """
+    Contacts
+    start     station  carried       store   new  repeats  missed  fill before  after
+    00:00:10  First    750B of 800B  a      450B        -    300B          50%    50%
+                                     b      300B        -    150B          50%    50%
+    00:00:18  Second   450B of 500B  a         -     300B       -          50%     0%
+                                     b         -     150B       -          50%    16%
+
+    Stores, with their packets at 00:00:23
+    store  mode       size  peak fill  last fill  produced  confirmed  stored  overwritten  refused
+    a      protected  900B        50%         0%         3          3       0            0        0
+    b      overwrite  900B        50%        16%         3          2       1            0        0
+
+    Nothing is lost.
+    """
+  with_tool(() => expect_report(plan, printed, exit_code: 0))
 }
 
 // ## The ground's reports, and news that takes time
@@ -325,6 +428,47 @@ test "the advice says what it gains, and when no division is enough" with scenar
       .contains("No division can save it all: the instruments produce 3kB more")
     expect not two_store_report(18, 2).contains("No division can")
   })
+}
+
+// ## Protected stores in a suggestion
+
+// With 300B of the room that `once` has, `often` would save 1.2kB, but `once` would refuse 300B.
+test "no saving is suggested at a protected store's cost" with scenarios {
+  plan = """
+    store once size 500B packet 100B protected
+    store often size 500B packet 100B overwrite
+    observe once at 0s for 5s rate 800bps
+    observe often at 0s for 8s rate 800bps every 1m times 4
+    contact G at 20s for 2s rate 8kbps every 1m times 4
+    """
+  printed = """
+    Contacts
+    start     station  carried      store   new  repeats  missed  fill before  after
+    00:00:20  G        1kB of 2kB   once   500B        -       -         100%     0%
+                                    often  500B        -       -         100%     0%
+    00:01:20  G        500B of 2kB  once      -        -       -           0%     0%
+                                    often  500B        -       -         100%     0%
+    00:02:20  G        500B of 2kB  once      -        -       -           0%     0%
+                                    often  500B        -       -         100%     0%
+    00:03:20  G        500B of 2kB  once      -        -       -           0%     0%
+                                    often  500B        -       -         100%     0%
+
+    Stores, with their packets at 00:03:22
+    store  mode       size  peak fill  last fill  produced  confirmed  stored  overwritten  refused
+    once   protected  500B       100%         0%         5          5       0            0        0
+    often  overwrite  500B       100%         0%        32         20       0           12        0
+
+    Lost: 1.2kB
+    store  cause        packets  size  observed from        to
+    often  overwritten  0-2      300B       00:00:00  00:00:03
+    often  overwritten  8-10     300B       00:01:00  00:01:03
+    often  overwritten  16-18    300B       00:02:00  00:02:03
+    often  overwritten  24-26    300B       00:03:00  00:03:03
+    """
+  advised = """
+    No better division of the 1kB was found.
+    """
+  with_tool(() => expect_advice(plan, printed, advised, exit_code: 1))
 }
 
 // ## Moved loss
@@ -665,6 +809,78 @@ test "a `least` just under a store's size doesn't hide a saving" with scenarios 
     log       1.25kB        1kB        0%         0%        0B         0B
     cam        500kB    1.201MB      100%       100%     1.3MB      599kB
     radar        1MB      300kB       30%       100%        0B         0B
+    """
+  with_tool(() => expect_advice(plan, printed, advised, exit_code: 1))
+}
+
+// Three idle stores have 24B each to give, and the saving needs room from a store that loses data.
+test "memory goes from one store that loses data to another" with scenarios {
+  plan = """
+    store s1 size 1KiB packet 100B protected least 1kB
+    store s2 size 1KiB packet 100B protected least 1kB
+    store s3 size 1KiB packet 100B protected least 1kB
+    store once size 50kB packet 1kB overwrite
+    store often size 50kB packet 1kB overwrite
+    store radar size 40kB packet 1kB protected
+    observe once at 0s for 60s rate 8kbps
+    observe often at 0s for 80s rate 8kbps every 5m times 4
+    observe radar at 0s for 40s rate 8kbps
+    contact Kiruna at 2m for 2s rate 1Mbps every 5m times 4
+    """
+  printed = """
+    Contacts
+    start     station  carried         store   new  repeats  missed  fill before  after
+    00:02:00  Kiruna   140kB of 250kB  s1        -        -       -           0%     0%
+                                       s2        -        -       -           0%     0%
+                                       s3        -        -       -           0%     0%
+                                       once   50kB        -       -         100%     0%
+                                       often  50kB        -       -         100%     0%
+                                       radar  40kB        -       -         100%     0%
+    00:07:00  Kiruna   50kB of 250kB   s1        -        -       -           0%     0%
+                                       s2        -        -       -           0%     0%
+                                       s3        -        -       -           0%     0%
+                                       once      -        -       -           0%     0%
+                                       often  50kB        -       -         100%     0%
+                                       radar     -        -       -           0%     0%
+    00:12:00  Kiruna   50kB of 250kB   s1        -        -       -           0%     0%
+                                       s2        -        -       -           0%     0%
+                                       s3        -        -       -           0%     0%
+                                       once      -        -       -           0%     0%
+                                       often  50kB        -       -         100%     0%
+                                       radar     -        -       -           0%     0%
+    00:17:00  Kiruna   50kB of 250kB   s1        -        -       -           0%     0%
+                                       s2        -        -       -           0%     0%
+                                       s3        -        -       -           0%     0%
+                                       once      -        -       -           0%     0%
+                                       often  50kB        -       -         100%     0%
+                                       radar     -        -       -           0%     0%
+
+    Stores, with their packets at 00:17:02
+    store  mode       size  peak fill  last fill  produced  confirmed  stored  overwritten  refused
+    s1     protected  1KiB         0%         0%         0          0       0            0        0
+    s2     protected  1KiB         0%         0%         0          0       0            0        0
+    s3     protected  1KiB         0%         0%         0          0       0            0        0
+    once   overwrite  50kB       100%         0%        60         50       0           10        0
+    often  overwrite  50kB       100%         0%       320        200       0          120        0
+    radar  protected  40kB       100%         0%        40         40       0            0        0
+
+    Lost: 130kB
+    store  cause        packets  size  observed from        to
+    once   overwritten  0-9      10kB       00:00:00  00:00:10
+    often  overwritten  0-29     30kB       00:00:00  00:00:30
+    often  overwritten  80-109   30kB       00:05:00  00:05:30
+    often  overwritten  160-189  30kB       00:10:00  00:10:30
+    often  overwritten  240-269  30kB       00:15:00  00:15:30
+    """
+  advised = """
+    A better division of the 143.072kB saves 90kB, and still loses 40kB
+    store  size now  suggested  peak now  suggested  lost now  suggested
+    s1         1KiB       1KiB        0%         0%        0B         0B
+    s2         1KiB       1KiB        0%         0%        0B         0B
+    s3         1KiB       1KiB        0%         0%        0B         0B
+    once       50kB       20kB      100%       100%      10kB       40kB
+    often      50kB       80kB      100%       100%     120kB         0B
+    radar      40kB       40kB      100%       100%        0B         0B
     """
   with_tool(() => expect_advice(plan, printed, advised, exit_code: 1))
 }
