@@ -129,7 +129,7 @@ fn score(plan: Plan, current: Trial, trial: Trial) -> Score {
   }
 }
 
-// A power of ten that's at most a thousandth of these bytes. Memory moves in multiples of a grain,
+// A power of ten that's at most a thousandth of these bytes. Sizes change by multiples of a grain,
 // so that the suggested sizes are round.
 fn grain_of(bytes: Int) -> Int {
   var grain = 1
@@ -286,7 +286,7 @@ fn first_trial(plan: Plan, current: Trial) -> Trial {
 
 const proportional_rounds = 4
 const shortlist_size = 3
-const max_moves_of_a_size = 8
+const max_transfers_of_a_size = 8
 
 type Search { plan: read Plan, current: read Trial, best: Trial }
   claim @best == @current or @best.is_division_of(@plan)
@@ -361,9 +361,9 @@ fn Search.shortlist(self, change: Int) -> List<Int> {
   @best_few(in_full) + @best_few(in_part)
 }
 
-// Moves about this many bytes, and enough to complete the receiver's last slot, since part of one
-// holds nothing. If the donor can't spare that much, it moves less or returns none.
-fn Search.after_move(self, donor: Int, receiver: Int, bytes: Int, grain: Int) -> List<Int>? {
+// Transfers about this many bytes, and enough to complete the receiver's last slot, since part of
+// one holds nothing. If the donor can't spare that much, it transfers less or returns none.
+fn Search.after_transfer(self, donor: Int, receiver: Int, bytes: Int, grain: Int) -> List<Int>? {
   require bytes > 0
   claim if result is some(sizes) { sizes.sum() == @plan.sizes.sum() }
   claim if result is some(sizes) { are_at_least(sizes, @plan.least_sizes) }
@@ -375,14 +375,14 @@ fn Search.after_move(self, donor: Int, receiver: Int, bytes: Int, grain: Int) ->
   resized(resized(@best.sizes, donor, change), receiver, -change)
 }
 
-// Tries moving about this many bytes from one store to another, and returns whether that helped.
-fn Search.try_moves(edit self, bytes: Int, grain: Int) -> Bool {
+// Tries transfers of about this many bytes, and returns whether that helped.
+fn Search.try_transfers_of(edit self, bytes: Int, grain: Int) -> Bool {
   donors = @shortlist(-bytes)
   if donors.is_empty() { return false }
   var divisions = List<List<Int>>()
   for receiver in @shortlist(bytes) {
     for donor in donors {
-      if donor != receiver and @after_move(donor, receiver, bytes, grain) is some(sizes) {
+      if donor != receiver and @after_transfer(donor, receiver, bytes, grain) is some(sizes) {
         divisions.push(sizes)
       }
     }
@@ -397,13 +397,13 @@ fn Search.try_moves(edit self, bytes: Int, grain: Int) -> Bool {
   helped
 }
 
-// Tries smaller and smaller moves, from about `most` bytes down to one grain.
-fn Search.try_halving_moves(edit self, most: Int, grain: Int) {
+// Tries smaller and smaller transfers, from about `most` bytes down to one grain.
+fn Search.try_halving_transfers(edit self, most: Int, grain: Int) {
   var bytes = grain
   while bytes * 2 <= most { bytes *= 2 }
   while bytes >= grain {
-    for _ in 0..max_moves_of_a_size {
-      if not @try_moves(bytes, grain) { break }
+    for _ in 0..max_transfers_of_a_size {
+      if not @try_transfers_of(bytes, grain) { break }
     }
 
     bytes /= 2
@@ -438,7 +438,7 @@ fn Search.score_if_helpful(self, start: Trial, move: PlainMove) -> Score? {
 }
 
 // The plain moves from this start that do better than the best so far, with the best of them first.
-fn Search.helpful_moves(self, start: Trial) -> List<PlainMove> {
+fn Search.helpful_plain_moves(self, start: Trial) -> List<PlainMove> {
   claim if result.is_empty() { @has_no_plain_move_from(start) }
 
   var helpful = List<(Score, PlainMove)>()
@@ -491,7 +491,7 @@ fn Search.try_plain_moves(edit self, start: Trial) -> Bool {
   proved require start.sizes.sum() == @plan.sizes.sum()
   claim if not result { identical(self, old self) and @has_no_plain_move_from(start) }
 
-  moves = @helpful_moves(start)
+  moves = @helpful_plain_moves(start)
   if moves.is_empty() { return false }
   for at, move in moves {
     sizes = after_plain_move(@plan, if at == 0 { start } else { @best }, move) else continue
@@ -551,13 +551,13 @@ pub fn suggest(plan: Plan, current: Trial) -> Trial? {
   search.try_proportions(roomy)
 
   var grain = grain_of(plan.unpromised_memory())
-  search.try_halving_moves(plan.unpromised_memory() / 2, grain)
+  search.try_halving_transfers(plan.unpromised_memory() / 2, grain)
   while search.best.needs_finer_than(grain) {
-    search.try_halving_moves(grain - 1, grain / 10)
+    search.try_halving_transfers(grain - 1, grain / 10)
     grain /= 10
   }
 
-  // A very tight fit may need a little from many stores at once, which no one move takes.
+  // A very tight fit may need a little from many stores at once, which no one transfer takes.
   if search.best.lost() > 0 and fitted_to_peaks(plan, roomy) is some(sizes) {
     _ = search.consider(Trial.run(plan, sizes))
   }

@@ -288,7 +288,7 @@ test "the room that many small stores never fill goes to the one that loses data
   expect suggestion?.lost() == 112_000
 }
 
-// With 77.6MB for gps, the camera would lose 2.5MB, and no small move from there helps.
+// With 77.6MB for gps, the camera would lose 2.5MB, and no small transfer from there helps.
 test "a store that loses nothing now isn't cut for room that the other doesn't need" {
   suggestion = suggestion_for("""
     store camera size 150MB packet 4kB overwrite
@@ -371,7 +371,7 @@ const uneven_use = """
   contact Kiruna at 2m for 2s rate 1Mbps every 5m times 4
   """
 
-test "stores with next to nothing to give don't hide a move between two that lose data" {
+test "stores with next to nothing to give don't hide a transfer between two that lose data" {
   idle = [1, 2, 3].map(number => "store s{number} size 1KiB packet 100B protected least 1kB\n")
   expect suggestion_for(idle.join("") + uneven_use)?.lost() == 40_000
 }
