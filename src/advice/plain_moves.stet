@@ -1,0 +1,119 @@
+// The search's plain moves, and the terms for claiming that none of them is left.
+part of advice
+
+// Cuts every store that loses nothing to a multiple of its peak, and gives all that room to one
+// store that loses data.
+data PlainMove { times_peak: Int, receiver: Int }
+
+// What a store has left once a plain move has cut it.
+fn size_after_cut(size: Int, least: Int, store: StoreTrial, times_peak: Int) -> Int {
+  if store.lost > 0 { size } else { min(size, max(store.peak_size * times_peak, least)) }
+}
+
+// Returns none if the receiver loses nothing, or the move frees no room.
+fn after_plain_move(plan: Plan, start: Trial, move: PlainMove) -> List<Int>? {
+  claim if result is some(sizes) { sizes.sum() == start.sizes.sum() }
+
+  if start.stores[move.receiver].lost == 0 { return none }
+  cut = List.filled_by(start.sizes.size, index => {
+    size_after_cut(
+      start.sizes[index],
+      plan.least_sizes[index],
+      start.stores[index],
+      move.times_peak,
+    )
+  })
+
+  freed = start.sizes.sum() - cut.sum()
+  if freed == 0 { none } else { resized(cut, move.receiver, freed) }
+}
+
+// Whether the move leads to a division that could be suggested, and is better than the rival.
+spec fn PlainMove.beats(self, plan: Plan, current: Trial, start: Trial, rival: Trial) -> Bool {
+  after_plain_move(plan, start, self) returns _
+    and after_plain_move(plan, start, self) is some(sizes)
+    and Trial.run(plan, sizes) returns _
+    and Trial.run(plan, sizes).could_be_suggested(plan, current)
+    and Trial.run(plan, sizes).beats(rival, current)
+}
+
+spec fn Search.has_no_plain_move_from(self, start: Trial) -> Bool {
+  every receiver in 0..start.sizes.size, times_peak in 1..=2 {
+    not PlainMove { times_peak, receiver }.beats(@plan, @current, start, rival: @advised())
+  }
+}
+
+// Returns whether a plain move from this start helped. It goes on to try each helpful move from
+// where the last one led, so that one round can pass spare room along many stores that lose data.
+fn Search.try_plain_moves(edit self, start: Trial) -> Bool {
+  proved require start.sizes.sum() == @plan.sizes.sum()
+  claim if not result { identical(self, old self) and @has_no_plain_move_from(start) }
+
+  moves = @helpful_plain_moves(start)
+  if moves.is_empty() { return false }
+  for at, move in moves {
+    sizes = after_plain_move(@plan, if at == 0 { start } else { @best }, move) else continue
+    _ = @try_division(sizes)
+  }
+
+  @try_going_further(start.sizes)
+  true
+}
+
+// The plain moves from this start that do better than the best so far, with the best of them first.
+fn Search.helpful_plain_moves(self, start: Trial) -> List<PlainMove> {
+  claim if result.is_empty() { @has_no_plain_move_from(start) }
+
+  var helpful = List<(Score, PlainMove)>()
+  for times_peak in 1..3 {
+    invariant if helpful.is_empty() {
+      every receiver in 0..start.sizes.size, tried in 1..times_peak {
+        not PlainMove { times_peak: tried, receiver }.beats(@plan, @current, start, @advised())
+      }
+    }
+
+    spec was_empty = helpful.is_empty()
+    scores = parallel.filled_by(start.sizes.size, receiver => {
+      @score_if_helpful(start, PlainMove { times_peak, receiver })
+    })
+
+    for receiver, found in scores {
+      invariant if helpful.is_empty() {
+        was_empty and every i in 0..receiver { scores[i] is none }
+      }
+
+      if found is some(after) { helpful.push((after, PlainMove { times_peak, receiver })) }
+    }
+  }
+
+  helpful.sort_by(((after, _)) => after)
+  helpful.map(((_, move)) => move)
+}
+
+// The score that the move leads to, or none unless it would be the best so far.
+fn Search.score_if_helpful(self, start: Trial, move: PlainMove) -> Score? {
+  claim if result is none { not move.beats(@plan, @current, start, rival: @advised()) }
+
+  sizes = try after_plain_move(@plan, start, move)
+  if not keeps_least_sizes(@plan, sizes) { return none }
+  after = @score(Trial.run(@plan, sizes))
+  if after < @score(@best) { after } else { none }
+}
+
+// Doubles the change that led from these sizes to the best ones, for as long as that helps. A store
+// that's cut gets the link sooner, which lowers its peak again, so plain moves alone can take
+// hundreds of small steps the same way.
+fn Search.try_going_further(edit self, start: [Int]) {
+  proved require start.sum() == @plan.sizes.sum()
+
+  loop {
+    if not @try_division(twice_as_far(start, @best.sizes)) { return }
+  }
+}
+
+fn twice_as_far(from: [Int], to: [Int]) -> List<Int> {
+  require from.size == to.size
+  claim result.sum() == to.sum() * 2 - from.sum()
+
+  List.filled_by(to.size, index => to[index] * 2 - from[index])
+}
