@@ -4,7 +4,8 @@ import parallel
 import ./plan { Plan }
 import ./simulation { Outcome }
 
-part advice/trial, advice/rules, advice/sizes, advice/search, advice/transfers, advice/plain_moves
+part advice/trial, advice/rules, advice/sizes, advice/search
+part advice/peaks, advice/transfers, advice/plain_moves  // The search's phases.
 
 // Returns a division with less counted loss than the current one, or as little with a lower peak in
 // its fullest store. The search is local, so it can miss the best one.
@@ -34,41 +35,10 @@ pub fn suggest(plan: Plan, current: Trial) -> Trial? {
 
   if plan.sizes.size == 1 { return none }
   var search = Search { plan, current, best: first_trial(plan, current) }
-
-  // What each store needs when it has the whole memory to itself.
-  roomy = Trial.run(plan, List.filled(plan.sizes.size, plan.memory()))
+  roomy = roomy_trial(plan)
   search.try_proportions(roomy)
-
-  var grain = grain_of(plan.unpromised_memory())
-  search.try_halving_transfers(plan.unpromised_memory() / 2, grain)
-  while search.best.needs_finer_than(grain) {
-    search.try_halving_transfers(grain - 1, grain / 10)
-    grain /= 10
-  }
-
-  // A very tight fit may need a little from many stores at once, which no one transfer takes.
-  if search.best.lost() > 0 and fitted_to_peaks(plan, roomy) is some(sizes) {
-    _ = search.consider(Trial.run(plan, sizes))
-  }
-
-  // This comes last, since any other change could leave a plain move. The plan's own sizes need
-  // trying too, because they stand if the best division can't be suggested.
-  loop {
-    if not search.try_plain_moves(copy search.best) and not search.try_plain_moves(current) {
-      break
-    }
-  }
-
+  search.try_transfers()
+  search.try_tight_fit(roomy)
+  search.try_plain_moves()  // This comes last, since any other change could leave a plain move.
   search.suggestion()
-}
-
-const proportional_rounds = 4
-
-// Scales the trial's peaks to fit. The peaks move with the sizes, so this goes round a few times.
-fn Search.try_proportions(edit self, first: Trial) {
-  var trial = first
-  for _ in 0..proportional_rounds {
-    trial = Trial.run(@plan, in_proportion_to_peaks(@plan, trial) else return)
-    _ = @consider(trial)
-  }
 }

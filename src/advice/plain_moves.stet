@@ -43,9 +43,19 @@ spec fn Search.has_no_plain_move_from(self, start: Trial) -> Bool {
   }
 }
 
+// Makes plain moves until none helps. It starts from the plan's own sizes too, because they stand
+// if the best division can't be suggested.
+fn Search.try_plain_moves(edit self) {
+  claim @has_no_plain_move_from(@best) and @has_no_plain_move_from(@current)
+
+  loop {
+    if not @try_plain_moves_from(copy @best) and not @try_plain_moves_from(@current) { return }
+  }
+}
+
 // Returns whether a plain move from this start helped. It goes on to try each helpful move from
 // where the last one led, so that one round can pass spare room along many stores that lose data.
-fn Search.try_plain_moves(edit self, start: Trial) -> Bool {
+fn Search.try_plain_moves_from(edit self, start: Trial) -> Bool {
   proved require start.sizes.sum() == @plan.sizes.sum()
   claim if not result { identical(self, old self) and @has_no_plain_move_from(start) }
 

@@ -1,4 +1,4 @@
-// Ways to build the stores' sizes. None of them runs a simulation, or judges what it builds.
+// Ways to build the stores' sizes, which the search's phases share.
 part of advice
 
 // A power of ten that's at most a thousandth of these bytes. Sizes change by multiples of a grain,
@@ -54,36 +54,4 @@ fn room_for_peaks(plan: Plan, trial: Trial) -> List<Int> {
     plan.least_sizes.size,
     index => max(trial.stores[index].peak_size, plan.least_sizes[index]),
   )
-}
-
-// Gives each store room for one packet, and shares the rest in proportion to the trial's peaks, as
-// far as the least sizes allow.
-fn in_proportion_to_peaks(plan: Plan, trial: Trial) -> List<Int>? {
-  claim if result is some(division) { division.sum() == plan.sizes.sum() }
-  claim if result is some(division) { are_at_least(division, plan.least_sizes) }
-
-  grain = grain_of(plan.unpromised_memory())
-  var sizes = plan.instruments.map(each => Int(each.packet_size).round_up(grain))
-  spare = plan.memory() - sizes.sum()
-  all_peaks = trial.stores.sum(store => store.peak_size)
-  if spare < 0 or all_peaks == 0 { return none }
-
-  for index, store in trial.stores {
-    sizes[index] += Int(i128(spare) * store.peak_size / all_peaks) / grain * grain
-  }
-
-  left_over = plan.memory() - sizes.sum()
-  sizes[try sizes.find_max_by(size => size)] += left_over
-  raised_to(plan.least_sizes, sizes, grain)
-}
-
-// Gives each store just the room for its peak, and the rest to the largest.
-fn fitted_to_peaks(plan: Plan, trial: Trial) -> List<Int>? {
-  claim if result is some(division) { division.sum() == plan.sizes.sum() }
-  claim if result is some(division) { are_at_least(division, plan.least_sizes) }
-
-  sizes = room_for_peaks(plan, trial)
-  spare = plan.memory() - sizes.sum()
-  if spare < 0 { return none }
-  resized(sizes, try sizes.find_max_by(size => size), spare)
 }

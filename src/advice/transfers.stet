@@ -4,6 +4,16 @@ part of advice
 const shortlist_size = 3
 const max_transfers_of_a_size = 8
 
+// Tries transfers from large to small, and goes on to finer grains while a store's loss needs them.
+fn Search.try_transfers(edit self) {
+  var grain = grain_of(@plan.unpromised_memory())
+  @try_halving_transfers(@plan.unpromised_memory() / 2, grain)
+  while @best.needs_finer_than(grain) {
+    @try_halving_transfers(grain - 1, grain / 10)
+    grain /= 10
+  }
+}
+
 // Whether some store loses data, and its size or its loss is too small for this grain.
 fn Trial.needs_finer_than(self, grain: Int) -> Bool {
   for index, store in @stores {
