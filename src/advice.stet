@@ -29,8 +29,8 @@ pub fn suggest(plan: Plan, current: Trial) -> Trial? {
 
   // No plain move improves on the advice.
   spec advised = result else current
-  claim every receiver in 0..advised.sizes.size, times_peak in 1..=2 {
-    not PlainMove { times_peak, receiver }.beats(plan, current, start: advised, rival: advised)
+  claim every receiver in 0..advised.sizes.size, cut in Cut.all {
+    not PlainMove { cut, receiver }.beats(plan, current, start: advised, rival: advised)
   }
 
   if plan.sizes.size == 1 { return none }

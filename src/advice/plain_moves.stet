@@ -1,13 +1,23 @@
 // The search's plain moves, and the terms for claiming that none of them is left.
 part of advice
 
-// Cuts every store that loses nothing to a multiple of its peak, and gives all that room to one
-// store that loses data.
-data PlainMove { times_peak: Int, receiver: Int }
+table Cut       | times_peak: Int {
+  to_peak       | 1
+  to_twice_peak | 2
+}
+
+// Cuts every store that loses nothing, and gives all that room to one store that loses data.
+data PlainMove { cut: Cut, receiver: Int }
+
+fn all_plain_moves(store_count: Int) -> List<PlainMove> {
+  claim every receiver in 0..store_count, cut in Cut.all { result.has(PlainMove { cut, receiver }) }
+
+  Cut.all.flat_map(cut => List.filled_by(store_count, receiver => PlainMove { cut, receiver }))
+}
 
 // What a store has left once a plain move has cut it.
-fn size_after_cut(size: Int, least: Int, store: StoreTrial, times_peak: Int) -> Int {
-  if store.lost > 0 { size } else { min(size, max(store.peak_size * times_peak, least)) }
+fn size_after_cut(size: Int, least: Int, store: StoreTrial, cut: Cut) -> Int {
+  if store.lost > 0 { size } else { min(size, max(store.peak_size * cut.times_peak, least)) }
 }
 
 // Returns none if the receiver loses nothing, or the move frees no room.
@@ -15,17 +25,12 @@ fn after_plain_move(plan: Plan, start: Trial, move: PlainMove) -> List<Int>? {
   claim if result is some(sizes) { sizes.sum() == start.sizes.sum() }
 
   if start.stores[move.receiver].lost == 0 { return none }
-  cut = List.filled_by(start.sizes.size, index => {
-    size_after_cut(
-      start.sizes[index],
-      plan.least_sizes[index],
-      start.stores[index],
-      move.times_peak,
-    )
+  left = List.filled_by(start.sizes.size, index => {
+    size_after_cut(start.sizes[index], plan.least_sizes[index], start.stores[index], move.cut)
   })
 
-  freed = start.sizes.sum() - cut.sum()
-  if freed == 0 { none } else { resized(cut, move.receiver, freed) }
+  freed = start.sizes.sum() - left.sum()
+  if freed == 0 { none } else { resized(left, move.receiver, freed) }
 }
 
 // Whether the move leads to a division that could be suggested, and is better than the rival.
@@ -38,8 +43,8 @@ spec fn PlainMove.beats(self, plan: Plan, current: Trial, start: Trial, rival: T
 }
 
 spec fn Search.has_no_plain_move_from(self, start: Trial) -> Bool {
-  every receiver in 0..start.sizes.size, times_peak in 1..=2 {
-    not PlainMove { times_peak, receiver }.beats(@plan, @current, start, rival: @advised())
+  every receiver in 0..start.sizes.size, cut in Cut.all {
+    not PlainMove { cut, receiver }.beats(@plan, @current, start, rival: @advised())
   }
 }
 
@@ -74,26 +79,15 @@ fn Search.try_plain_moves_from(edit self, start: Trial) -> Bool {
 fn Search.helpful_plain_moves(self, start: Trial) -> List<PlainMove> {
   claim if result.is_empty() { @has_no_plain_move_from(start) }
 
+  moves = all_plain_moves(start.sizes.size)
+  scores = parallel.map(moves, move => @score_if_helpful(start, move))
   var helpful = List<(Score, PlainMove)>()
-  for times_peak in 1..3 {
+  for at, found in scores {
     invariant if helpful.is_empty() {
-      every receiver in 0..start.sizes.size, tried in 1..times_peak {
-        not PlainMove { times_peak: tried, receiver }.beats(@plan, @current, start, @advised())
-      }
+      every i in 0..at { scores[i] is none }
     }
 
-    spec was_empty = helpful.is_empty()
-    scores = parallel.filled_by(start.sizes.size, receiver => {
-      @score_if_helpful(start, PlainMove { times_peak, receiver })
-    })
-
-    for receiver, found in scores {
-      invariant if helpful.is_empty() {
-        was_empty and every i in 0..receiver { scores[i] is none }
-      }
-
-      if found is some(after) { helpful.push((after, PlainMove { times_peak, receiver })) }
-    }
+    if found is some(after) { helpful.push((after, moves[at])) }
   }
 
   helpful.sort_by(((after, _)) => after)
