@@ -5,6 +5,7 @@ type Search { plan: read Plan, current: read Trial, best: Trial }
   claim @best == @current or @best.is_division_of(@plan)
   claim are_at_least(@best.sizes, @plan.least_sizes)
   claim @best.sizes.sum() == @plan.sizes.sum()
+  claim @current.sizes == @plan.sizes
 
 // The search starts from the plan's own sizes, with each store brought up to its least. If it can,
 // it takes only room that's never filled, or else none that a protected store fills.
