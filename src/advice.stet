@@ -22,7 +22,14 @@ pub fn suggest(plan: Plan, current: Trial) -> Trial? {
     better.saving_over(current) * 10 > better.moved_loss(current)
   }
 
-  // No instrument is left unable to record, whatever the others have been promised.
+  // Each `least` is kept as the operator wrote it. This doesn't rely on the code for least sizes.
+  claim if result is some(better) {
+    every i, instrument in plan.instruments {
+      if instrument.least is some(least) { better.sizes[i] >= least }
+    }
+  }
+
+  // No instrument is left unable to record, whatever the others have reserved.
   claim if result is some(better) {
     every i, instrument in plan.instruments { better.sizes[i] >= instrument.packet_size }
   }

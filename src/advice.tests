@@ -93,8 +93,8 @@ test "it finds a division that's known to lose nothing, whatever the stores' siz
 }
 
 // Every store is protected, and some refuse packets, but the second has just the room to spare that
-// the first has been promised.
-test "it finds a better division that's known to keep a promise" (seed: u64) {
+// the first one's `least` asks for.
+test "it finds a better division that's known to keep a `least`" (seed: u64) {
   var rng = random.new(seed), devices = List<Device>()
   for index in 0..3 + rng.below(4) {
     packet_size = 18 + rng.below(4000)
@@ -164,7 +164,7 @@ test "a store goes down to just its least, however little that frees" {
 }
 
 // The radar already refuses packets, so it can't give up a single slot.
-test "a promise is kept from the one store that can pay for it" {
+test "a `least` is kept from the one store that can pay for it" {
   (mode, seconds) = each(("protected", 100), ("overwrite", 300))
   suggestion = suggestion_for("""
     store camera size 100MB packet 4kB overwrite least 300MB
@@ -191,7 +191,7 @@ test "a suggestion that's copied into the plan does what it says, and does no ha
   var world = each(
     worlds.random_world(seed),
     worlds.random_world_with_news(seed),
-    worlds.random_world_with_promises(seed),
+    worlds.random_world_with_least_sizes(seed),
   )
   plan = plan_file.parse(world.plan_text())
   before = simulation.run(plan, plan.sizes, :packets)
@@ -346,7 +346,7 @@ fn is_allowed(world: World, own: Outcome, sizes: [Int], outcome: Outcome) -> Boo
 test "no plain move improves on the advice" (seed: u64) {
   world = each(
     worlds.random_world_with_news(seed),
-    worlds.random_world_with_promises(seed),
+    worlds.random_world_with_least_sizes(seed),
     worlds.random_world_with_many_stores(seed),
   )
   plan = plan_file.parse(world.plan_text())

@@ -5,7 +5,26 @@ import ./schedule { Schedule }
 import ./spans { Span }
 import ./store { Mode }
 
-pub data Instrument { name: Text, mode: Mode, packet_size: PacketSize, schedule: Schedule }
+pub data Instrument {
+  name: Text,
+  mode: Mode,
+  packet_size: PacketSize,
+  schedule: Schedule,
+  least: Int? = none,  // Its store's `least`, as the operator wrote it.
+}
+
+// A store's least size is the smallest that a suggestion may give it. Every store has one, since it
+// needs room for a packet, with or without a `least`.
+pub fn least_size_of(least: Int?, packet_size: PacketSize) -> Int { max(least else 0, packet_size) }
+
+pub fn Instrument.least_size(self) -> Int { least_size_of(@least, @packet_size) }
+
+// What the store's `least` asks for beyond the packet that every store gets. So a `least` of a
+// packet or less reserves nothing, and is the same as none.
+pub fn Instrument.reserved_room(self) -> Int {
+  least = @least else return 0
+  max(least - @packet_size, 0)
+}
 
 // How many of a store's slots need real memory, which is only those that the schedule could reach.
 pub fn Instrument.ring_slots(self, size: Int) -> Int {
@@ -14,8 +33,7 @@ pub fn Instrument.ring_slots(self, size: Int) -> Int {
 
 pub data Plan {
   instruments: List<Instrument>,
-  sizes: List<Int>,        // The size of each instrument's store.
-  least_sizes: List<Int>,  // The least that a suggestion may give each, which is a packet or more.
+  sizes: List<Int>,  // The size of each instrument's store.
 
   // These are in order, and neither list has any overlaps.
   contacts: List<Contact>,
@@ -24,9 +42,13 @@ pub data Plan {
 
 pub fn Plan.memory(self) -> Int { @sizes.sum() }
 
-// The memory, less the room that each store has been promised beyond its first packet.
-pub fn Plan.unpromised_memory(self) -> Int {
-  @memory() - @least_sizes.sum() + @instruments.sum(each => Int(each.packet_size))
+pub fn Plan.least_sizes(self) -> List<Int> { @instruments.map(each => each.least_size()) }
+
+// The search sizes its steps by this. Reserved room is left out, or beside a huge store that can't
+// shrink, every step would be too large for the rest. Each store's first packet is left in, so that
+// with no `least`, a round memory has steps that are as round.
+pub fn Plan.unreserved_memory(self) -> Int {
+  @memory() - @instruments.sum(each => each.reserved_room())
 }
 
 // How much of the computer's memory the stores take in a run with real packets.

@@ -1,7 +1,7 @@
 // Reads a plan's text, whose format README.md describes.
 import ./link { Contact, Period }
 import ./packet { PacketSize }
-import ./plan { Instrument, Plan }
+import ./plan { Instrument, Plan, least_size_of }
 import ./schedule { Observation, Rate, Schedule }
 import ./spans { Span }
 import ./store { Mode }
@@ -73,12 +73,11 @@ fn Fields.report_period(self) -> Period? {
   Period.of(@seconds("reports")) else fail problem("`reports` can't be zero")
 }
 
-// A store needs room for one packet, whatever its `least` is.
-fn Fields.least_size(self, packet_size: PacketSize) -> Amount {
-  if not @has("least") { return packet_size }
+fn Fields.least(self) -> Int? {
+  if not @has("least") { return none }
   least = @bytes("least")
   if least == 0 { fail problem("`least` can't be zero") }
-  max(least, packet_size)
+  least
 }
 
 // The times that `at` and `for` give, and `every` and `times` repeat. If there would be more than
@@ -110,7 +109,7 @@ data Numbered<T> { line: Int, item: T }
 data StoreDraft {
   mode: Mode,
   size: Amount,
-  least_size: Amount,
+  least: Int?,
   packet_size: PacketSize,
   observations: List<Numbered<Observation>> = [],
 }
@@ -159,10 +158,10 @@ fn Draft.add_store(edit self, name: Str, words: [Str]) {
     fail problem("a store has to say either `protected` or `overwrite`")
   }
 
-  least_size = fields.least_size(packet_size)
+  least = fields.least()
   @total_memory = Amount.of(@total_memory + size) else fail problem("too much memory to count")
   mode: Mode = if fields.has("protected") { :protected } else { :overwrite }
-  @stores[name] = StoreDraft { mode, size, least_size, packet_size }
+  @stores[name] = StoreDraft { mode, size, least, packet_size }
   @check_contact_limits()
 }
 
@@ -240,7 +239,7 @@ fn Draft.add_line(edit self, line: Int, bytes: [u8]) {
 // Any later store adds to the memory, so this has to wait for the last line.
 fn Draft.check_least_sizes(self) {
   var total: i128 = 0  // Ten least sizes can be too much for an Int.
-  for _, each in @stores { total += each.least_size }
+  for _, each in @stores { total += least_size_of(each.least, each.packet_size) }
   if total <= @total_memory { return }
 
   needed = if Amount.of(total) is some(bytes) { units.exact_size(bytes) } else { "{total}B" }
@@ -292,10 +291,15 @@ pub fn parse(text: [u8]) -> Plan {
     instruments: draft.stores.map((name, each) => {
       observations = in_order(each.observations, "observation", item => item.time)
       schedule = Schedule.new(each.packet_size, observations)
-      Instrument { name, mode: each.mode, packet_size: each.packet_size, schedule }
+      Instrument {
+        name,
+        mode: each.mode,
+        packet_size: each.packet_size,
+        schedule,
+        least: each.least,
+      }
     }),
     sizes: draft.stores.map((_, each) => Int(each.size)),
-    least_sizes: draft.stores.map((_, each) => Int(each.least_size)),
     contacts: in_order(draft.contacts, "contact", item => item.time),
     fades: merge_overlaps(draft.fades),
   }

@@ -88,10 +88,15 @@ test "mistakes in a store" {
 }
 
 test "a store's least size is its `least` or one packet, whichever is more" {
-  expect parse(sample).least_sizes == [1000, 100]
-  (least, bytes) = each(("1B", 100), ("100B", 100), ("101B", 101), ("3KiB", 3072))
-  plan = parse(sample.replace("radar protected", "radar least {least} protected"))
-  expect plan == Plan { ..parse(sample), least_sizes: [1000, bytes] }
+  expect parse(sample).least_sizes() == [1000, 100]
+  (written, least, least_size) =
+    each(("1B", 1, 100), ("100B", 100, 100), ("101B", 101, 101), ("3KiB", 3072, 3072))
+  plan = parse(sample.replace("radar protected", "radar least {written} protected"))
+  expect plan.least_sizes() == [1000, least_size]
+
+  var expected = parse(sample)
+  expected.instruments[1].least = least
+  expect plan == expected
 }
 
 test "mistakes in a store's `least`" {

@@ -148,7 +148,7 @@ fn no_suggestion_text(plan: Plan) -> Text {
   var text = "No better division of the {units.exact_size(plan.memory())} was found.\n"
   for index, instrument in plan.instruments {
     size = plan.sizes[index]
-    least = plan.least_sizes[index]
+    least = instrument.least_size()
     if size < least {
       text.add("{instrument.name} has {units.exact_size(size)}, ")
       text.add("short of its least of {units.exact_size(least)}.\n")

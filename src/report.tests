@@ -89,7 +89,7 @@ test "what the contacts can carry counts toward whether a division could be enou
 test "with no suggestion, the advice names just the short stores, in order and exactly" {
   var plans_with_several = 0
   for seed in 0..300 {
-    world = worlds.random_world_with_promises(u64(seed))
+    world = worlds.random_world_with_least_sizes(u64(seed))
     var short = List<(Text, Int, Int)>()
     for index, device in world.devices {
       if device.least is some(least) and device.size < least {

@@ -67,7 +67,7 @@ pub fn random_world_with_news(seed: u64) -> World {
 
 // A world with news, in which most stores have a `least`. It may be below a packet or above the
 // store's size, and together they may take all of the memory.
-pub fn random_world_with_promises(seed: u64) -> World {
+pub fn random_world_with_least_sizes(seed: u64) -> World {
   var world = random_world_with_news(seed), rng = random.new(seed +% 1)
   var free = world.devices.sum(device => device.size - device.packet_size)
   for edit device in world.devices {
@@ -81,10 +81,10 @@ pub fn random_world_with_promises(seed: u64) -> World {
   world
 }
 
-// A world with promises, whose instruments make far more than its stores hold, and up to 20 more
+// A world with least sizes, whose instruments make far more than its stores hold, and up to 20 more
 // stores, most with room to spare. Some of those have a `least` just under their size.
 pub fn random_world_with_many_stores(seed: u64) -> World {
-  var world = random_world_with_promises(seed), rng = random.new(seed +% 2)
+  var world = random_world_with_least_sizes(seed), rng = random.new(seed +% 2)
   for edit device in world.devices { device.windows = random_windows(edit rng, 30_000) }
   for _ in 0..=rng.below(20) {
     packet_size = 18 + rng.below(40)

@@ -20,18 +20,18 @@ expect_run "fade $repeated 10000000\nfade at 0s for 1s" 2 'recorder: line 3: a p
 expect_run "contact x rate 8kbps $repeated 2000000" 0 'Nothing is lost.'
 expect_run "contact x rate 8kbps $repeated 2000001" 2 'recorder: line 2: the contacts times'
 
-# The most stores and the most memory, all of it promised, and then one byte more.
+# The most stores and the most memory, all of it in least sizes, and then one byte more.
 awk 'BEGIN { for (i = 1; i < 2047; i++) print "store s" i " size 400TB packet 1kB protected least 1TB" }' > stores
-promise() {
+with_least() {
   printf '%s\n' \
     "store a size 181600TB packet 1kB protected least $1" \
     'observe a at 0s for 500000s rate 800Gbps' | cat stores - | "$PROGRAM" --quick - > out 2>&1
 }
-promise 997954TB
+with_least 997954TB
 grep -qx 'A better division of the 1000000TB lowers the highest peak from 27% to 5%' out
 [ "$(grep -c ' 400TB  *1TB ' out)" = 2046 ]
 code=0
-promise 997954000000000001B || code=$?
+with_least 997954000000000001B || code=$?
 [ "$code" = 2 ]
 grep -qF 'least sizes add up to 1000000000000000001B, but the memory is only 1000000TB' out
 

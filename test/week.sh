@@ -49,11 +49,11 @@ tail -n 4 packets | paste stores - | awk '{ print $1, $2, $3, $10, $5, $6, $7 }'
 cat better events | "$PROGRAM" --no-advice - > after
 grep -qx 'Nothing is lost.' after
 
-# A promise changes only the advice, which would otherwise shrink the health store.
-sed '/^store health/s/$/ least 80MB/' plan | "$PROGRAM" - > promised || [ $? = 1 ]
-[ "$(head -n -6 promised)" = "$(head -n -6 packets)" ]
+# A `least` changes only the advice, which would otherwise shrink the health store.
+sed '/^store health/s/$/ least 80MB/' plan | "$PROGRAM" - > with_least || [ $? = 1 ]
+[ "$(head -n -6 with_least)" = "$(head -n -6 packets)" ]
 tail -n 1 packets | grep -qv '^health  *80MB  *80MB '
-tail -n 1 promised | grep -q '^health  *80MB  *80MB '
+tail -n 1 with_least | grep -q '^health  *80MB  *80MB '
 
 # Real packets and pointers also agree when reports come during the passes, and news takes time.
 sed '/Svalbard/s/$/ reports 1s delay 2s/; /Troll/s/$/ delay 3h/' plan > with_news

@@ -19,9 +19,9 @@ fn Search.try_proportions(edit self, first: Trial) {
 // far as the least sizes allow.
 fn in_proportion_to_peaks(plan: Plan, trial: Trial) -> List<Int>? {
   claim if result is some(division) { division.sum() == plan.sizes.sum() }
-  claim if result is some(division) { are_at_least(division, plan.least_sizes) }
+  claim if result is some(division) { are_at_least(division, plan.least_sizes()) }
 
-  grain = grain_of(plan.unpromised_memory())
+  grain = grain_of(plan.unreserved_memory())
   var sizes = plan.instruments.map(each => Int(each.packet_size).round_up(grain))
   spare = plan.memory() - sizes.sum()
   all_peaks = trial.stores.sum(store => store.peak_size)
@@ -33,7 +33,7 @@ fn in_proportion_to_peaks(plan: Plan, trial: Trial) -> List<Int>? {
 
   left_over = plan.memory() - sizes.sum()
   sizes[try sizes.find_max_by(size => size)] += left_over
-  raised_to(plan.least_sizes, sizes, grain)
+  raised_to(plan.least_sizes(), sizes, grain)
 }
 
 // A very tight fit may need a little from many stores at once, which no one transfer takes.
@@ -44,7 +44,7 @@ fn Search.try_tight_fit(edit self, roomy: Trial) {
 // Gives each store just the room for its peak, and the rest to the largest.
 fn fitted_to_peaks(plan: Plan, trial: Trial) -> List<Int>? {
   claim if result is some(division) { division.sum() == plan.sizes.sum() }
-  claim if result is some(division) { are_at_least(division, plan.least_sizes) }
+  claim if result is some(division) { are_at_least(division, plan.least_sizes()) }
 
   sizes = room_for_peaks(plan, trial)
   spare = plan.memory() - sizes.sum()

@@ -26,7 +26,12 @@ fn after_plain_move(plan: Plan, start: Trial, move: PlainMove) -> List<Int>? {
 
   if start.stores[move.receiver].lost == 0 { return none }
   left = List.filled_by(start.sizes.size, index => {
-    size_after_cut(start.sizes[index], plan.least_sizes[index], start.stores[index], move.cut)
+    size_after_cut(
+      start.sizes[index],
+      plan.instruments[index].least_size(),
+      start.stores[index],
+      move.cut,
+    )
   })
 
   freed = start.sizes.sum() - left.sum()

@@ -2,9 +2,9 @@
 // works them out apart from those, so that one slip can't change both.
 part of advice
 
-// Whether there's a size for each of these floors, and none is below its own.
-spec fn are_at_least(sizes: [Int], floors: [Int]) -> Bool {
-  every i, floor in floors { i < sizes.size and sizes[i] >= floor }
+// Whether there's a size for each of these bounds, and none is below its own.
+spec fn are_at_least(sizes: [Int], bounds: [Int]) -> Bool {
+  every i, bound in bounds { i < sizes.size and sizes[i] >= bound }
 }
 
 // Whether no protected store loses more than it does now.
@@ -39,16 +39,16 @@ spec fn Trial.beats(self, other: Trial, current: Trial) -> Bool {
 
 // Whether the rules allow a division that turns out like this to be suggested.
 spec fn Trial.could_be_suggested(self, plan: Plan, current: Trial) -> Bool {
-  are_at_least(@sizes, plan.least_sizes)
+  are_at_least(@sizes, plan.least_sizes())
     and @spares_protected(plan, current)
     and @beats(current, current)
 }
 
 fn keeps_least_sizes(plan: Plan, sizes: [Int]) -> Bool {
-  claim result == are_at_least(sizes, plan.least_sizes)
+  claim result == are_at_least(sizes, plan.least_sizes())
 
-  for index, least in plan.least_sizes {
-    if sizes[index] < least { return false }
+  for index, instrument in plan.instruments {
+    if sizes[index] < instrument.least_size() { return false }
   }
 
   true

@@ -3,7 +3,7 @@ part of advice
 
 type Search { plan: read Plan, current: read Trial, best: Trial }
   claim @best == @current or @best.is_division_of(@plan)
-  claim are_at_least(@best.sizes, @plan.least_sizes)
+  claim are_at_least(@best.sizes, @plan.least_sizes())
   claim @best.sizes.sum() == @plan.sizes.sum()
   claim @current.sizes == @plan.sizes
 
@@ -11,21 +11,21 @@ type Search { plan: read Plan, current: read Trial, best: Trial }
 // it takes only room that's never filled, or else none that a protected store fills.
 fn first_trial(plan: Plan, current: Trial) -> Trial {
   claim result == current or result.is_division_of(plan)
-  claim are_at_least(result.sizes, plan.least_sizes)
+  claim are_at_least(result.sizes, plan.least_sizes())
 
   all_keep = room_for_peaks(plan, current)
   protected_keep = List.filled_by(all_keep.size, index => {
     if plan.instruments[index].mode is :protected {
       all_keep[index]
     } else {
-      plan.least_sizes[index]
+      plan.instruments[index].least_size()
     }
   })
 
-  grain = grain_of(plan.unpromised_memory())
+  grain = grain_of(plan.unreserved_memory())
   sizes = raised_to(all_keep, plan.sizes, grain)
     else raised_to(protected_keep, plan.sizes, grain)
-    else raised_to(plan.least_sizes, plan.sizes, grain)
+    else raised_to(plan.least_sizes(), plan.sizes, grain)
     else panic("a plan's least sizes fit in its memory")
   if sizes == current.sizes { current } else { Trial.run(plan, sizes) }
 }
@@ -34,7 +34,7 @@ fn Search.score(self, trial: Trial) -> Score { score(@plan, @current, trial) }
 
 // Returns whether the trial is the best so far.
 fn Search.consider(edit self, trial: Trial) -> Bool {
-  proved require trial.is_division_of(@plan) and are_at_least(trial.sizes, @plan.least_sizes)
+  proved require trial.is_division_of(@plan) and are_at_least(trial.sizes, @plan.least_sizes())
 
   // Once the best division spares the protected stores, so does every later one.
   claim if (old @best).spares_protected(@plan, @current) { @best.spares_protected(@plan, @current) }

@@ -17,25 +17,25 @@ fn resized(sizes: [Int], index: Int, change: Int) -> List<Int> {
   changed
 }
 
-// Brings each size up to its floor, and takes that room from the others, roughly in proportion to
-// what they have above theirs. Returns none if they don't have enough.
-fn raised_to(floors: [Int], sizes: [Int], grain: Int) -> List<Int>? {
-  require floors.size == sizes.size
-  claim (result is none) == (floors.sum() > sizes.sum())
+// Brings each store up to the size that the caller says it needs, and takes that room from the
+// others, roughly in proportion to what they can spare. Returns none if they don't have enough.
+fn raised_to(needs: [Int], sizes: [Int], grain: Int) -> List<Int>? {
+  require needs.size == sizes.size
+  claim (result is none) == (needs.sum() > sizes.sum())
   claim if result is some(division) {
-    division.sum() == sizes.sum() and are_at_least(division, floors)
+    division.sum() == sizes.sum() and are_at_least(division, needs)
   }
 
-  if floors.sum() > sizes.sum() { return none }
+  if needs.sum() > sizes.sum() { return none }
 
-  var raised = List.filled_by(sizes.size, index => max(sizes[index], floors[index]))
-  var owed = raised.sum() - sizes.sum(), spare = raised.sum() - floors.sum()
-  for index, floor in floors {
-    invariant raised.sum() == sizes.sum() + owed and are_at_least(raised, floors)
-    invariant 0 <= owed <= spare and spare == raised[index..].sum() - floors[index..].sum()
+  var raised = List.filled_by(sizes.size, index => max(sizes[index], needs[index]))
+  var owed = raised.sum() - sizes.sum(), spare = raised.sum() - needs.sum()
+  for index, need in needs {
+    invariant raised.sum() == sizes.sum() + owed and are_at_least(raised, needs)
+    invariant 0 <= owed <= spare and spare == raised[index..].sum() - needs[index..].sum()
 
     if owed == 0 { break }
-    own = raised[index] - floor
+    own = raised[index] - need
     share = Int(i128(owed) * own / spare).round_up(grain)
     spare -= own
 
@@ -51,7 +51,7 @@ fn raised_to(floors: [Int], sizes: [Int], grain: Int) -> List<Int>? {
 // What each store held at the trial's peak, or its least size if that's more.
 fn room_for_peaks(plan: Plan, trial: Trial) -> List<Int> {
   List.filled_by(
-    plan.least_sizes.size,
-    index => max(trial.stores[index].peak_size, plan.least_sizes[index]),
+    plan.instruments.size,
+    index => max(trial.stores[index].peak_size, plan.instruments[index].least_size()),
   )
 }

@@ -6,8 +6,8 @@ const max_transfers_of_a_size = 8
 
 // Tries transfers from large to small, and goes on to finer grains while a store's loss needs them.
 fn Search.try_transfers(edit self) {
-  var grain = grain_of(@plan.unpromised_memory())
-  @try_halving_transfers(@plan.unpromised_memory() / 2, grain)
+  var grain = grain_of(@plan.unreserved_memory())
+  @try_halving_transfers(@plan.unreserved_memory() / 2, grain)
   while @best.needs_finer_than(grain) {
     @try_halving_transfers(grain - 1, grain / 10)
     grain /= 10
@@ -63,7 +63,7 @@ fn Search.try_transfers_of(edit self, bytes: Int, grain: Int) -> Bool {
 fn Search.after_transfer(self, donor: Int, receiver: Int, bytes: Int, grain: Int) -> List<Int>? {
   require bytes > 0
   claim if result is some(sizes) { sizes.sum() == @plan.sizes.sum() }
-  claim if result is some(sizes) { are_at_least(sizes, @plan.least_sizes) }
+  claim if result is some(sizes) { are_at_least(sizes, @plan.least_sizes()) }
 
   size = @best.sizes[receiver]
   in_whole_slots = (size + bytes).round_up(@plan.instruments[receiver].packet_size)
@@ -95,13 +95,13 @@ fn Search.best_few(self, able: [(Int, Int)]) -> List<Int> {
   ranked.first_items(shortlist_size).map(((_, index)) => index)
 }
 
-// The change of size, or none if the store can't spare that much. A `least` needn't be round, so a
-// store that would go past one stops at it.
+// The change of size, or none if the store can't spare that much. A `least` needn't be round, so
+// round transfers might never reach it, and a store that would go past one stops at it. A store
+// with no reserved room doesn't stop at its one packet, which is a size that nobody asked for. It's
+// left to the smaller transfers that follow, so that it only gives round amounts.
 fn Search.allowed_change(self, index: Int, change: Int) -> Int? {
-  least = @plan.least_sizes[index]
-  spare = @best.sizes[index] - least
+  instrument = @plan.instruments[index]
+  spare = @best.sizes[index] - instrument.least_size()
   if -change <= spare { return change }
-
-  has_promise = least > @plan.instruments[index].packet_size
-  if has_promise and spare > 0 { -spare } else { none }
+  if instrument.reserved_room() > 0 and spare > 0 { -spare } else { none }
 }
