@@ -5,8 +5,8 @@
 //
 //              released                  sent              recorded
 //   erased ...    | sent, but maybe missed | never yet sent |    ... free
-import ./arrivals { Arrivals }
-import ./misses { Misses, eventually }
+import ./late_arrivals { LateArrivals }
+import ./late_misses { LateMisses }
 import ./spans { Span, Spans }
 
 pub type Mode = protected | overwrite
@@ -27,8 +27,8 @@ pub type Store {
   // The packets whose news is late, which means that it may not be ready for the next report. They
   // cost more to keep, since each needs its time. A late miss stays here until it's repeated, and
   // is a request once a report has come at or after its time.
-  late_misses: Misses = Misses.new(),
-  late_arrivals: Arrivals = Arrivals.new(),
+  late_misses: LateMisses = LateMisses.new(),
+  late_arrivals: LateArrivals = LateArrivals.new(),
   pub readonly reported_at: Int = 0,
 
   pub readonly produced: Int = 0,
@@ -69,7 +69,7 @@ pub type Store {
     if @late_misses.is_ready(position, @reported_at) { @missed.is_below(position) }
   }
 
-spec fn are_disjoint(missed: Spans, requested: Spans, late: Misses) -> Bool {
+spec fn are_disjoint(missed: Spans, requested: Spans, late: LateMisses) -> Bool {
   every position: Int {
     if late.has(position) { not missed.has(position) and not requested.has(position) }
   }
@@ -253,7 +253,7 @@ inline fn move_misses_below(
   limit: Int,
   edit missed: Spans,
   edit requested: Spans,
-  edit late: Misses,
+  edit late: LateMisses,
   edit lost: Spans,
 ) {
   proved require are_in_order(lost, missed, requested, late)
@@ -275,7 +275,7 @@ inline fn move_misses_below(
   claim missed.is_at_least(limit) and requested.is_at_least(limit)
   claim missed.is_within(old missed) and requested.is_within(old requested)
 
-  while late.first_ready(eventually) is some(run) and run.start < limit {
+  while late.oldest() is some(run) and run.start < limit {
     invariant are_in_order(lost, missed, requested, late)
     invariant lost.total + missed.total + requested.total + late.total()
       == old lost.total + old missed.total + old requested.total + old late.total()
@@ -297,7 +297,7 @@ inline fn move_misses_below(
     proof spans.in_order_if_all_are(lost, requested)
     requested.move_below(moved.start, edit lost)
     proof spans.below_if_all_are(lost, moved.start)
-    late.remove_first_ready(eventually, moved.size())
+    late.remove_oldest(moved.size())
     lost.add(moved)
   }
 
@@ -307,12 +307,12 @@ inline fn move_misses_below(
   requested.move_below(limit, edit lost)
 }
 
-spec fn is_miss(position: Int, missed: Spans, requested: Spans, late: Misses) -> Bool {
+spec fn is_miss(position: Int, missed: Spans, requested: Spans, late: LateMisses) -> Bool {
   missed.has(position) or requested.has(position) or late.has(position)
 }
 
 // Whether the first three sets come one after another, and the late misses are after the first.
-spec fn are_in_order(lost: Spans, missed: Spans, requested: Spans, late: Misses) -> Bool {
+spec fn are_in_order(lost: Spans, missed: Spans, requested: Spans, late: LateMisses) -> Bool {
   are_disjoint(missed, requested, late) and every low: Int, high: Int {
     if (lost.has(low) and is_miss(high, missed, requested, late))
         or (missed.has(low) and requested.has(high)) {
@@ -417,13 +417,13 @@ pub fn Store.hear_report(edit self, now: Int) {
   @missed = Spans.new()
 
   var oldest = @requested.runs.first()?.start else @sent
-  if @late_misses.first_ready(eventually) is some(late) { oldest = min(oldest, late.start) }
+  if @late_misses.oldest() is some(late) { oldest = min(oldest, late.start) }
   if @late_arrivals.skip_to_unheard(@released, now) is some(late) { oldest = min(oldest, late) }
   @released = oldest
   proof misses_fit_between(@requested, @late_misses, @released, @sent)
 }
 
-proof fn misses_fit_between(requested: Spans, late: Misses, low: Int, high: Int) {
+proof fn misses_fit_between(requested: Spans, late: LateMisses, low: Int, high: Int) {
   require low <= high, requested.is_at_least(low), requested.is_below(high)
   require every position: Int {
     if late.has(position) { low <= position < high and not requested.has(position) }
@@ -433,10 +433,10 @@ proof fn misses_fit_between(requested: Spans, late: Misses, low: Int, high: Int)
 
   counts_fit_between(requested, late, low, high)
   spans.counted_between(requested, low, high)
-  misses.counted_between(late, low, high)
+  late_misses.counted_between(late, low, high)
 }
 
-proof fn counts_fit_between(requested: Spans, late: Misses, low: Int, high: Int) {
+proof fn counts_fit_between(requested: Spans, late: LateMisses, low: Int, high: Int) {
   require low <= high
   require every position: Int { not (late.has(position) and requested.has(position)) }
   claim requested.count_below(high) + late.count_below(high)
@@ -447,6 +447,6 @@ proof fn counts_fit_between(requested: Spans, late: Misses, low: Int, high: Int)
   if low < high {
     counts_fit_between(requested, late, low, high - 1)
     spans.counted_once(requested, high - 1)
-    misses.counted_once(late, high - 1)
+    late_misses.counted_once(late, high - 1)
   }
 }

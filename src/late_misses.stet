@@ -1,29 +1,30 @@
-// Missed packets, each with the time at which its news is ready.
+// The missed packets whose news is late, as store.stet explains, each with the time that it's
+// ready.
 //
 // A store repeats the oldest one whose news it has heard, but overwrites the oldest of them all,
 // and news can come in any order. So they're kept in a balanced (AVL) tree, in order of position,
 // and each part of it knows when its first news is ready.
 import ./spans { Span }
 
-pub type Misses { root: Tree? }
+pub type LateMisses { root: Tree? }
 
 // A time by which all news is ready.
-pub const eventually = Int.max_value()
+const eventually = Int.max_value()
 
-pub fn Misses.new() -> Misses { Misses { root: none } }
+pub fn LateMisses.new() -> LateMisses { LateMisses { root: none } }
 
 // When the news of the packet at this position is ready, or none if it isn't here.
-pub spec fn Misses.news_time(self, position: Int) -> Int? { @root?.news_time(position) }
+pub spec fn LateMisses.news_time(self, position: Int) -> Int? { @root?.news_time(position) }
 
-pub spec fn Misses.has(self, position: Int) -> Bool { @news_time(position) is not none }
+pub spec fn LateMisses.has(self, position: Int) -> Bool { @news_time(position) is not none }
 
-pub spec fn Misses.is_ready(self, position: Int, time: Int) -> Bool {
+pub spec fn LateMisses.is_ready(self, position: Int, time: Int) -> Bool {
   @news_time(position) is some(ready_at) and ready_at <= time
 }
 
-pub fn Misses.total(self) -> Int { @root?.total else 0 }
+pub fn LateMisses.total(self) -> Int { @root?.total else 0 }
 
-pub fn Misses.add(edit self, run: Span, ready_at: Int) {
+pub fn LateMisses.add(edit self, run: Span, ready_at: Int) {
   proved require run.start < run.end
   proved require every position: Int { not (run.has(position) and @has(position)) }
   claim @total() == old @total() + run.size()
@@ -38,10 +39,12 @@ pub fn Misses.add(edit self, run: Span, ready_at: Int) {
   }
 }
 
-pub fn Misses.has_ready(self, time: Int) -> Bool { @root is some(root) and root.ready_at <= time }
+pub fn LateMisses.has_ready(self, time: Int) -> Bool {
+  @root is some(root) and root.ready_at <= time
+}
 
 // The oldest run whose news is ready by this time.
-pub fn Misses.first_ready(self, time: Int) -> Span? {
+pub fn LateMisses.first_ready(self, time: Int) -> Span? {
   claim (result is not none) == @has_ready(time)
   claim if result is some(run) { run.start < run.end and @is_ready(run.start, time) }
   claim every position: Int {
@@ -56,7 +59,7 @@ pub fn Misses.first_ready(self, time: Int) -> Span? {
 }
 
 // Removes this many packets from the start of that run.
-pub fn Misses.remove_first_ready(edit self, time: Int, count: Int) {
+pub fn LateMisses.remove_first_ready(edit self, time: Int, count: Int) {
   proved require @first_ready(time) is some(run) and 0 < count <= run.size()
   claim @total() == old @total() - count
   claim (old self).first_ready(time) is some(run) and every position: Int {
@@ -69,6 +72,16 @@ pub fn Misses.remove_first_ready(edit self, time: Int, count: Int) {
   }
 
   @root = @root.take()?.without_first_ready(time, count)
+}
+
+// The oldest run, whether or not its news is ready.
+pub fn LateMisses.oldest(self) -> Span? { @first_ready(eventually) }
+
+// Removes this many packets from the start of that run.
+pub inline fn LateMisses.remove_oldest(edit self, count: Int) {
+  proved require @oldest() is some(run) and 0 < count <= run.size()
+
+  @remove_first_ready(eventually, count)
 }
 
 // One run of positions whose news is ready at the same time, or else two halves and their summary.
@@ -226,7 +239,7 @@ fn Tree.without_first_ready(take self, time: Int, count: Int) -> Tree? {
   leaf(Span { start: @span.start + count, end: @span.end }, @ready_at)
 }
 
-pub spec fn Misses.count_below(self, limit: Int) -> Int { @root?.count_below(limit) else 0 }
+pub spec fn LateMisses.count_below(self, limit: Int) -> Int { @root?.count_below(limit) else 0 }
 
 spec fn Tree.count_below(self, limit: Int) -> Int {
   claim if limit <= @span.start { result == 0 }
@@ -236,7 +249,7 @@ spec fn Tree.count_below(self, limit: Int) -> Int {
   halves.low.count_below(limit) + halves.high.count_below(limit)
 }
 
-pub proof fn counted_between(misses: Misses, low: Int, high: Int) {
+pub proof fn counted_between(misses: LateMisses, low: Int, high: Int) {
   require every position: Int {
     if misses.has(position) { low <= position < high }
   }
@@ -248,7 +261,7 @@ pub proof fn counted_between(misses: Misses, low: Int, high: Int) {
   }
 }
 
-pub proof fn counted_once(misses: Misses, position: Int) {
+pub proof fn counted_once(misses: LateMisses, position: Int) {
   claim misses.count_below(position + 1) <= misses.count_below(position) + Int(misses.has(position))
 
   if misses.root is some(root) { counted_in_one_leaf(root, position) }

@@ -1,4 +1,4 @@
-// Packets that the ground has, each with the time at which its news is ready.
+// The packets that the ground has and whose news is late, each with the time that it's ready.
 //
 // Only the oldest one that a store hasn't heard of matters, since that holds its release pointer
 // back. So the others stay here, heard or not, until they come to the front.
@@ -8,17 +8,17 @@ data Arrival { run: Span, ready_at: Int } where run.start < run.end
 
 fn is_older(a: Arrival, b: Arrival) -> Bool { a.run.start < b.run.start }
 
-pub type Arrivals { heap: Heap<Arrival> }
+pub type LateArrivals { heap: Heap<Arrival> }
   claim is_heap(@heap.items(), is_older)
 
-pub fn Arrivals.new() -> Arrivals { Arrivals { heap: Heap() } }
+pub fn LateArrivals.new() -> LateArrivals { LateArrivals { heap: Heap() } }
 
 // Whether the packet at this position is here, and its news isn't ready by this time.
-pub spec fn Arrivals.lacks_news(self, position: Int, time: Int) -> Bool {
+pub spec fn LateArrivals.lacks_news(self, position: Int, time: Int) -> Bool {
   any each in @heap.items() { each.run.has(position) and time < each.ready_at }
 }
 
-pub fn Arrivals.add(edit self, run: Span, ready_at: Int) {
+pub fn LateArrivals.add(edit self, run: Span, ready_at: Int) {
   claim every position: Int, time: Int {
     @lacks_news(position, time)
       == ((old self).lacks_news(position, time) or (run.has(position) and time < ready_at))
@@ -29,7 +29,7 @@ pub fn Arrivals.add(edit self, run: Span, ready_at: Int) {
 
 // The oldest packet from `released` on whose news isn't ready by `now`. Neither of them may go back
 // in a later call, since this forgets the runs before that packet.
-pub fn Arrivals.skip_to_unheard(edit self, released: Int, now: Int) -> Int? {
+pub fn LateArrivals.skip_to_unheard(edit self, released: Int, now: Int) -> Int? {
   claim every position: Int, time: Int {
     if position >= released and time >= now {
       @lacks_news(position, time) == (old self).lacks_news(position, time)

@@ -1,7 +1,7 @@
 import random
 
 test "the oldest run whose news is ready comes first, even after an older one's isn't" {
-  var misses = Misses.new()
+  var misses = LateMisses.new()
   misses.add(Span { start: 2, end: 4 }, ready_at: 60)
   misses.add(Span { start: 7, end: 10 }, ready_at: 30)
   expect misses.first_ready(29) is none
@@ -14,12 +14,12 @@ test "the oldest run whose news is ready comes first, even after an older one's 
 }
 
 test "a run joins the one before it only if their news is ready together" {
-  var misses = Misses.new()
+  var misses = LateMisses.new()
   misses.add(Span { start: 0, end: 2 }, ready_at: 5)
   misses.add(Span { start: 8, end: 9 }, ready_at: 5)
   misses.add(Span { start: 2, end: 3 }, ready_at: 5)
   misses.add(Span { start: 3, end: 4 }, ready_at: 6)
-  expect misses.first_ready(eventually) == Span { start: 0, end: 3 }
+  expect misses.oldest() == Span { start: 0, end: 3 }
 }
 
 fn Tree.is_balanced(self) -> Bool {
@@ -31,7 +31,7 @@ fn Tree.is_balanced(self) -> Bool {
 }
 
 test "it agrees with a list of each packet's time, and stays balanced" (seed: u64) {
-  var rng = random.new(seed), misses = Misses.new()
+  var rng = random.new(seed), misses = LateMisses.new()
   var times = List<Int?>.filled(300, none)
   for _ in 0..300 {
     time = rng.below(9)

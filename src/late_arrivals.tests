@@ -1,5 +1,5 @@
 test "the oldest packet with no news is found, in whatever order they were sent" {
-  var arrivals = Arrivals.new()
+  var arrivals = LateArrivals.new()
   arrivals.add(Span { start: 4, end: 6 }, ready_at: 10)
   arrivals.add(Span { start: 6, end: 9 }, ready_at: 30)
   arrivals.add(Span { start: 1, end: 2 }, ready_at: 20)
@@ -9,7 +9,7 @@ test "the oldest packet with no news is found, in whatever order they were sent"
 }
 
 test "packets that were overwritten don't count" {
-  var arrivals = Arrivals.new()
+  var arrivals = LateArrivals.new()
   arrivals.add(Span { start: 0, end: 5 }, ready_at: 10)
   expect arrivals.skip_to_unheard(released: 4, now: 0) == 4
   expect arrivals.skip_to_unheard(released: 5, now: 0) is none
