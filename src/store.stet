@@ -5,6 +5,14 @@
 //
 //              released                  sent              recorded
 //   erased ...    | sent, but maybe missed | never yet sent |    ... free
+//
+// A sent packet's news is *timely* if it's sure to be ready for the next report, and *late* if not.
+// For speed, a missed packet is kept in one of two shapes:
+// - A timely miss needs no time of its own, so it's part of a plain run in `timely_missed`. The
+//   next report moves it to `timely_requested`.
+// - A late miss needs its time, which takes a tree that's slower to change. It stays in
+//   `late_misses`, and counts as requested once a report has come at or after that time.
+// Either leaves when it's repeated or overwritten. A repeat that's missed can take the other shape.
 import ./late_arrivals { LateArrivals }
 import ./late_misses { LateMisses }
 import ./spans { Span, Spans }
@@ -19,15 +27,12 @@ pub type Store {
   pub readonly sent: Int = 0,
   pub readonly recorded: Int = 0,
 
-  // The positions that were sent and haven't arrived. The satellite only learns of the missed ones
-  // at the ground's next report, which turns them into requests.
-  missed: Spans = Spans.new(),
-  requested: Spans = Spans.new(),
-
-  // The packets whose news is late, which means that it may not be ready for the next report. They
-  // cost more to keep, since each needs its time. A late miss stays here until it's repeated, and
-  // is a request once a report has come at or after its time.
+  // Together, these three hold the positions on board that were sent and haven't arrived.
+  timely_missed: Spans = Spans.new(),
+  timely_requested: Spans = Spans.new(),
   late_misses: LateMisses = LateMisses.new(),
+
+  // A packet that arrived is only noted if its news is late, since a report mustn't release it yet.
   late_arrivals: LateArrivals = LateArrivals.new(),
   pub readonly reported_at: Int = 0,
 
@@ -45,13 +50,16 @@ pub type Store {
   claim @produced == @confirmed + @stored() + @overwritten.total + @refused.total
 
   // The release pointer is never past a packet that the ground is still waiting for.
-  claim @missed.is_at_least(@released) and @requested.is_at_least(@released)
+  claim @timely_missed.is_at_least(@released) and @timely_requested.is_at_least(@released)
   claim every position: Int {
     if @late_misses.has(position) { @released <= position < @sent }
   }
 
-  // A packet has the news of only one sending.
-  claim are_disjoint(@missed, @requested, @late_misses)
+  // A packet has the news of only one sending. Repeats go oldest first, so the timely misses are
+  // below the timely requests.
+  claim @timely_missed.is_below(@first_timely_request_or_new())
+    and @timely_requested.is_below(@sent)
+  claim no_late_miss_is_timely(@timely_missed, @timely_requested, @late_misses)
   claim every position: Int {
     if position >= @released and @late_arrivals.lacks_news(position, @reported_at) {
       position < @sent and not @holds_unconfirmed(position)
@@ -63,13 +71,12 @@ pub type Store {
   claim if @mode is :overwrite { @refused.total == 0 }
 
   claim @produced == @recorded + @refused.total
-  claim @missed.is_below(@next_to_send()) and @requested.is_below(@sent)
   claim @overwritten.is_below(@released) and @refused.is_below(@produced)
   claim every position: Int {
-    if @late_misses.is_ready(position, @reported_at) { @missed.is_below(position) }
+    if @late_misses.is_ready(position, @reported_at) { @timely_missed.is_below(position) }
   }
 
-spec fn are_disjoint(missed: Spans, requested: Spans, late: LateMisses) -> Bool {
+spec fn no_late_miss_is_timely(missed: Spans, requested: Spans, late: LateMisses) -> Bool {
   every position: Int {
     if late.has(position) { not missed.has(position) and not requested.has(position) }
   }
@@ -83,8 +90,8 @@ pub fn Store.new(mode: Mode, slots: Int) -> Store {
 
 // Whether the packet at this position is on board, and the ground doesn't have it.
 pub spec fn Store.holds_unconfirmed(self, position: Int) -> Bool {
-  @missed.has(position)
-    or @requested.has(position)
+  @timely_missed.has(position)
+    or @timely_requested.has(position)
     or @late_misses.has(position)
     or @sent <= position < @recorded
 }
@@ -98,7 +105,7 @@ pub spec fn Store.lacks_news(self, position: Int, time: Int) -> Bool {
 
 // How many packets are on board that the ground doesn't have.
 pub fn Store.stored(self) -> Int {
-  @missed.total + @requested.total + @late_misses.total() + (@recorded - @sent)
+  @timely_missed.total + @timely_requested.total + @late_misses.total() + (@recorded - @sent)
 }
 
 // How many slots are in use. A confirmed packet keeps its slot until it's released.
@@ -113,7 +120,7 @@ pub fn Store.percent_of(self, fill: Int) -> Int {
 
 // Whether the packet at this position is new, or the ground has asked for it again.
 pub spec fn Store.is_waiting(self, position: Int) -> Bool {
-  @requested.has(position)
+  @timely_requested.has(position)
     or @late_misses.is_ready(position, @reported_at)
     or @sent <= position < @recorded
 }
@@ -129,7 +136,7 @@ pub fn Store.waiting(self) -> Span {
   }
 
   var next = Span { start: @sent, end: @recorded }
-  if @requested.runs.first() is some(run) { next = run }
+  if @timely_requested.runs.first() is some(run) { next = run }
   if @late_misses.first_ready(@reported_at) is some(late) and late.start < next.start {
     next = late
   }
@@ -142,7 +149,7 @@ pub fn Store.waiting(self) -> Span {
 pub fn Store.backlog(self) -> Int { @recorded - @waiting().start }
 
 pub fn Store.has_requests(self) -> Bool {
-  not @requested.runs.is_empty() or @late_misses.has_ready(@reported_at)
+  not @timely_requested.runs.is_empty() or @late_misses.has_ready(@reported_at)
 }
 
 pub fn Store.has_waiting(self) -> Bool {
@@ -151,8 +158,9 @@ pub fn Store.has_waiting(self) -> Bool {
   @sent < @recorded or @has_requests()
 }
 
-spec fn Store.next_to_send(self) -> Int {
-  if @requested.runs.is_empty() { @sent } else { @requested.runs[0].start }
+// The oldest timely request, or else the first new packet. A late miss may be waiting before it.
+spec fn Store.first_timely_request_or_new(self) -> Int {
+  if @timely_requested.runs.is_empty() { @sent } else { @timely_requested.runs[0].start }
 }
 
 // Offers the store the instrument's next packets.
@@ -233,8 +241,8 @@ pub inline fn Store.record(edit self, count: Int) {
       @released += excess
       move_misses_below(
         @released,
-        edit @missed,
-        edit @requested,
+        edit @timely_missed,
+        edit @timely_requested,
         edit @late_misses,
         edit @overwritten,
       )
@@ -247,8 +255,9 @@ pub inline fn Store.record(edit self, count: Int) {
   }
 }
 
-// Moves the misses that are below the limit to `lost`. The three sets' runs can alternate, and have
-// to be added in order.
+// Moves the misses of both shapes that are below the limit to `lost`. Here and in the next two
+// functions, `missed` and `requested` are the timely ones. Their runs can alternate with the late
+// ones, and have to be added in order.
 inline fn move_misses_below(
   limit: Int,
   edit missed: Spans,
@@ -313,7 +322,7 @@ spec fn is_miss(position: Int, missed: Spans, requested: Spans, late: LateMisses
 
 // Whether the first three sets come one after another, and the late misses are after the first.
 spec fn are_in_order(lost: Spans, missed: Spans, requested: Spans, late: LateMisses) -> Bool {
-  are_disjoint(missed, requested, late) and every low: Int, high: Int {
+  no_late_miss_is_timely(missed, requested, late) and every low: Int, high: Int {
     if (lost.has(low) and is_miss(high, missed, requested, late))
         or (missed.has(low) and requested.has(high)) {
       low < high
@@ -360,11 +369,14 @@ pub fn Store.send(edit self, count: Int, arrived: Bool, late_until: Int? = none)
   }
 
   start = @waiting().start
-  prove if not @requested.runs.is_empty() { @requested.has(@next_to_send()) }
+  prove if not @timely_requested.runs.is_empty() {
+    @timely_requested.has(@first_timely_request_or_new())
+  }
+
   if start == @sent {
     @sent += count
-  } else if @requested.runs.first()?.start == start {
-    @requested.remove_lowest(count)
+  } else if @timely_requested.runs.first()?.start == start {
+    @timely_requested.remove_lowest(count)
   } else {
     @late_misses.remove_first_ready(@reported_at, count)
   }
@@ -374,7 +386,7 @@ pub fn Store.send(edit self, count: Int, arrived: Bool, late_until: Int? = none)
 
   run = Span { start, end: start + count }
   match late_until {
-    none => if not arrived { @missed.add(run) }
+    none => if not arrived { @timely_missed.add(run) }
     some(ready_at) if arrived => {
       // Without this, overwritten packets would pile up for as long as there's no uplink.
       _ = @late_arrivals.skip_to_unheard(@released, @reported_at)
@@ -413,14 +425,14 @@ pub fn Store.hear_report(edit self, now: Int) {
   claim @released == @recorded or @holds_unconfirmed(@released) or @lacks_news(@released, now)
 
   @reported_at = now
-  @requested.add_all_lower(@missed)
-  @missed = Spans.new()
+  @timely_requested.add_all_lower(@timely_missed)
+  @timely_missed = Spans.new()
 
-  var oldest = @requested.runs.first()?.start else @sent
+  var oldest = @timely_requested.runs.first()?.start else @sent
   if @late_misses.oldest() is some(late) { oldest = min(oldest, late.start) }
   if @late_arrivals.skip_to_unheard(@released, now) is some(late) { oldest = min(oldest, late) }
   @released = oldest
-  proof misses_fit_between(@requested, @late_misses, @released, @sent)
+  proof misses_fit_between(@timely_requested, @late_misses, @released, @sent)
 }
 
 proof fn misses_fit_between(requested: Spans, late: LateMisses, low: Int, high: Int) {
