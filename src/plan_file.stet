@@ -24,7 +24,7 @@ fn problem(message: Str) -> Problem { Problem { message } }
 // The words after a line's command and name. A flag's value is empty.
 type Fields { values: Map<Text, Text> }
 
-fn Fields.parse(words: [Str], keys: [Str], flags: [Str] = []) -> Fields {
+fn Fields.parse(words: [Str], keys: [Text], flags: [Str] = []) -> Fields {
   var values = Map<Text, Text>(), at = 0
   while at < words.size {
     word = words[at]
@@ -36,7 +36,7 @@ fn Fields.parse(words: [Str], keys: [Str], flags: [Str] = []) -> Fields {
       values[word] = words.get(at + 1) else fail problem("`{word}` needs a value")
       at += 2
     } else {
-      known = keys.map(key => "{key}") + flags.map(flag => "{flag}")
+      known = keys + flags.map(flag => "{flag}")
       fail problem("didn't expect `{word}`; this line can have: {known.join(", ")}")
     }
   }
@@ -79,6 +79,15 @@ fn Fields.least(self) -> Int? {
   if least == 0 { fail problem("`least` can't be zero") }
   least
 }
+
+// The keys that give a line's times.
+const window_keys: List<Text> = ["at", "for"]
+const repeat_keys: List<Text> = ["every", "times"]
+
+// All the keys of each line that has times, in the order that a message lists them.
+const fade_keys = window_keys + repeat_keys
+const observation_keys = window_keys + ["rate"] + repeat_keys
+const contact_keys = observation_keys + ["reports", "delay"]
 
 // The times that `at` and `for` give, and `every` and `times` repeat. If there would be more than
 // `room` of them, it fails before it makes any.
@@ -124,7 +133,8 @@ type Draft {
   contact_seconds: Int = 0,
 }
 
-fn Draft.count_windows(edit self, fields: Fields) -> List<Span> {
+// Makes the line's windows, and counts them toward the plan's limit.
+fn Draft.make_windows(edit self, fields: Fields) -> List<Span> {
   times = fields.windows(room: max_windows - @window_count)
   @window_count += times.size
   times
@@ -176,8 +186,8 @@ fn Draft.count_bits(edit self, times: [Span], rate: Rate) {
 }
 
 fn Draft.add_observations(edit self, line: Int, name: Str, words: [Str]) {
-  fields = Fields.parse(words, ["at", "for", "rate", "every", "times"])
-  (times, rate) = (@count_windows(fields), fields.rate())
+  fields = Fields.parse(words, observation_keys)
+  (times, rate) = (@make_windows(fields), fields.rate())
   @count_bits(times, rate)
   edit target = @stores.get(name) else fail problem("no store named `{name}` comes before this")
   for time in times {
@@ -187,9 +197,8 @@ fn Draft.add_observations(edit self, line: Int, name: Str, words: [Str]) {
 
 fn Draft.add_contacts(edit self, line: Int, station: Str, words: [Str]) {
   if station == "no-uplink" { fail problem("the station's name is missing") }
-  keys = ["at", "for", "rate", "every", "times", "reports", "delay"]
-  fields = Fields.parse(words, keys, flags: ["no-uplink"])
-  (times, rate) = (@count_windows(fields), fields.rate())
+  fields = Fields.parse(words, contact_keys, flags: ["no-uplink"])
+  (times, rate) = (@make_windows(fields), fields.rate())
   @count_bits(times, rate)
   has_uplink = not fields.has("no-uplink")
   delay = if fields.has("delay") { fields.seconds("delay") } else { 0 }
@@ -208,7 +217,7 @@ fn Draft.add_contacts(edit self, line: Int, station: Str, words: [Str]) {
 }
 
 fn Draft.add_fades(edit self, words: [Str]) {
-  times = @count_windows(Fields.parse(words, ["at", "for", "every", "times"]))
+  times = @make_windows(Fields.parse(words, fade_keys))
   @fades.append(times)
 }
 

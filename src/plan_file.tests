@@ -69,6 +69,10 @@ test "mistakes in a line's words" {
   expect complaint("fade at 1s") == "2: `for` is missing"
   expect complaint("fade on 1s")
     == "2: didn't expect `on`; this line can have: at, for, every, times"
+  expect complaint("observe a on 1s")
+    == "2: didn't expect `on`; this line can have: at, for, rate, every, times"
+  expect complaint("contact x on 1s")
+    .ends_with("this line can have: at, for, rate, every, times, reports, delay, no-uplink")
   expect complaint("fade at 5 for 1s")
     == "2: `at` needs a time in whole seconds, such as 0s, 95m or 1d2h30m, and not `5`"
   expect complaint("contact \u{1b}[2J") == "2: there's a control character here"
