@@ -1,6 +1,6 @@
 import random
 import ./plan_file
-import ./worlds { Device, Window, World }
+import ./worlds { Contact, Instrument, Observation, World }
 
 fn suggestion_for(text: Str) -> Trial? {
   plan = plan_file.parse(text)
@@ -68,26 +68,27 @@ test "it makes up a store's last slot from the odd bytes of several others" {
 // Each store starts with room for what it makes in an orbit, from a packet to a billion, and at
 // most one packet more. Then some of one store's room is given to another.
 test "it finds a division that's known to lose nothing, whatever the stores' sizes" (seed: u64) {
-  var rng = random.new(seed), devices = List<Device>()
+  var rng = random.new(seed), instruments = List<Instrument>()
   orbits = 1 + rng.below(3)
   for _ in 0..2 + rng.below(4) {
     packet_size = 18 + rng.below(4000)
     packets = 2 + rng.below(10.pow(rng.below(10)))
-    devices.push(Device {
+    instruments.push(Instrument {
       size: (packets + rng.below(2)) * packet_size,
       packet_size,
       is_protected: rng.below(2) == 0,
-      windows: List.filled_by(orbits, i => {
-        Window { start: i * 9, end: i * 9 + 1, rate: packets * packet_size * 8 }
+      observations: List.filled_by(orbits, i => {
+        Observation { start: i * 9, end: i * 9 + 1, rate: packets * packet_size * 8 }
       }),
     })
   }
 
-  misplaced = 1 + rng.below(devices[0].size - devices[0].packet_size)
-  devices[0].size -= misplaced
-  devices[1].size += misplaced
-  contacts = List.filled_by(orbits, i => Window { start: i * 9 + 4, end: i * 9 + 5, rate: 1 << 50 })
-  plan = plan_file.parse(World { devices, contacts, fades: [] }.plan_text())
+  misplaced = 1 + rng.below(instruments[0].size - instruments[0].packet_size)
+  instruments[0].size -= misplaced
+  instruments[1].size += misplaced
+  contacts =
+    List.filled_by(orbits, i => Contact { start: i * 9 + 4, end: i * 9 + 5, rate: 1 << 50 })
+  plan = plan_file.parse(World { instruments, contacts, fades: [] }.plan_text())
   current = Trial.run(plan, plan.sizes)
   expect (suggest(plan, current) else current).lost() == 0
 }
@@ -95,19 +96,19 @@ test "it finds a division that's known to lose nothing, whatever the stores' siz
 // Every store is protected, and some refuse packets, but the second has just the room to spare that
 // the first one's `least` asks for.
 test "it finds a better division that's known to keep a `least`" (seed: u64) {
-  var rng = random.new(seed), devices = List<Device>()
+  var rng = random.new(seed), instruments = List<Instrument>()
   for index in 0..3 + rng.below(4) {
     packet_size = 18 + rng.below(4000)
     size = (2 + rng.below(10.pow(rng.below(8)))) * packet_size
     made = if index == 0 or (index > 1 and rng.below(2) == 0) { size * 2 } else { size }
-    windows: List<Window> = [Window { start: 0, end: 1, rate: made * 8 }]
-    devices.push(Device { size, packet_size, is_protected: true, windows })
+    observations: List<Observation> = [Observation { start: 0, end: 1, rate: made * 8 }]
+    instruments.push(Instrument { size, packet_size, is_protected: true, observations })
   }
 
-  extra = devices[0].packet_size + rng.below(devices[0].size)
-  devices[0].least = devices[0].size + extra
-  devices[1].size += extra
-  expect suggestion_for(World { devices, contacts: [], fades: [] }.plan_text()) is not none
+  extra = instruments[0].packet_size + rng.below(instruments[0].size)
+  instruments[0].least = instruments[0].size + extra
+  instruments[1].size += extra
+  expect suggestion_for(World { instruments, contacts: [], fades: [] }.plan_text()) is not none
 }
 
 test "there's nothing to suggest for one store, or for stores with no data" {
@@ -183,7 +184,10 @@ test "a `least` is kept from the one store that can pay for it" {
 test "a `least` of a packet or less doesn't change the suggestion" (seed: u64) {
   var world = worlds.random_world_with_news(seed), rng = random.new(seed)
   without = suggestion_for(world.plan_text())
-  for edit device in world.devices { device.least = 1 + rng.below(device.packet_size) }
+  for edit instrument in world.instruments {
+    instrument.least = 1 + rng.below(instrument.packet_size)
+  }
+
   expect suggestion_for(world.plan_text()) == without
 }
 
@@ -197,15 +201,15 @@ test "a suggestion that's copied into the plan does what it says, and does no ha
   before = simulation.run(plan, plan.sizes, :packets)
   suggestion = suggest(plan, Trial.of(plan, plan.sizes, before)) else return
 
-  for index, edit device in world.devices { device.size = suggestion.sizes[index] }
+  for index, edit instrument in world.instruments { instrument.size = suggestion.sizes[index] }
   new_plan = plan_file.parse(world.plan_text())
   after = simulation.run(new_plan, new_plan.sizes, :packets)
   expect new_plan.memory() == plan.memory()
   expect Trial.of(new_plan, new_plan.sizes, after) == suggestion
   expect (after.lost_bytes(), fullest(after)) < (before.lost_bytes(), fullest(before))
-  for index, device in world.devices {
-    if device.least is some(least) { expect device.size >= least }
-    if device.is_protected {
+  for index, instrument in world.instruments {
+    if instrument.least is some(least) { expect instrument.size >= least }
+    if instrument.is_protected {
       expect after.stores[index].store.refused.total <= before.stores[index].store.refused.total
     }
   }
@@ -244,15 +248,17 @@ test "loss isn't moved to another store for next to nothing" {
 
 // Every store is full, so room that saves one store's data costs another about as much.
 test "a suggestion that moves loss saves over a tenth of it" (seed: u64) {
-  var rng = random.new(seed), devices = List<Device>()
+  var rng = random.new(seed), instruments = List<Instrument>()
   for _ in 0..2 + rng.below(3) {
     packet_size = 18 + rng.below(200)
     size = packet_size + rng.below(30 * packet_size)
-    windows: List<Window> = [Window { start: 0, end: 1 + rng.below(2), rate: size * 8 }]
-    devices.push(Device { size, packet_size, is_protected: false, windows })
+    observations: List<Observation> = [
+      Observation { start: 0, end: 1 + rng.below(2), rate: size * 8 },
+    ]
+    instruments.push(Instrument { size, packet_size, is_protected: false, observations })
   }
 
-  plan = plan_file.parse(World { devices, contacts: [], fades: [] }.plan_text())
+  plan = plan_file.parse(World { instruments, contacts: [], fades: [] }.plan_text())
   before = simulation.run(plan, plan.sizes, :pointers)
   suggestion = suggest(plan, Trial.of(plan, plan.sizes, before)) else return
   after = simulation.run(plan, suggestion.sizes, :pointers)
@@ -310,9 +316,9 @@ fn plain_divisions(world: World, sizes: [Int], outcome: Outcome) -> List<List<In
     if losing.lost_bytes == 0 { continue }
     for multiple in [1, 2] {
       var division = copy sizes
-      for index, device in world.devices {
-        held = outcome.stores[index].peak_fill * device.packet_size
-        freed = sizes[index] - max(held * multiple, least_size(device))
+      for index, instrument in world.instruments {
+        held = outcome.stores[index].peak_fill * instrument.packet_size
+        freed = sizes[index] - max(held * multiple, least_size(instrument))
         if outcome.stores[index].lost_bytes == 0 and freed > 0 {
           division[index] -= freed
           division[receiver] += freed
@@ -326,7 +332,9 @@ fn plain_divisions(world: World, sizes: [Int], outcome: Outcome) -> List<List<In
   divisions
 }
 
-fn least_size(device: Device) -> Int { max(device.least else 0, device.packet_size) }
+fn least_size(instrument: Instrument) -> Int {
+  max(instrument.least else 0, instrument.packet_size)
+}
 
 // Lower is better. `own` is the outcome with the plan's own sizes.
 fn rank(own: Outcome, outcome: Outcome) -> (Int, Int) {
@@ -335,9 +343,11 @@ fn rank(own: Outcome, outcome: Outcome) -> (Int, Int) {
 }
 
 fn is_allowed(world: World, own: Outcome, sizes: [Int], outcome: Outcome) -> Bool {
-  for index, device in world.devices {
+  for index, instrument in world.instruments {
     loses_more = outcome.stores[index].lost_bytes > own.stores[index].lost_bytes
-    if sizes[index] < least_size(device) or (device.is_protected and loses_more) { return false }
+    if sizes[index] < least_size(instrument) or (instrument.is_protected and loses_more) {
+      return false
+    }
   }
 
   true

@@ -3,7 +3,7 @@
 import ./plan_file
 import ./simulation { ContactOutcome, Detail, Share }
 import ./spans { Spans }
-import ./worlds { Device, Window, World }
+import ./worlds { Contact, Fade, Instrument, World }
 
 type State = unsent | missed | requested | arrived | heard_arrived
 
@@ -13,7 +13,7 @@ data Held { number: Int, state: State, news_bits: Int = 0, rate: Int = 1 }
 fn Held.is_on_ground(self) -> Bool { @state is :arrived | :heard_arrived }
 
 data ModelStore {
-  device: Device,
+  instrument: Instrument,
   finish_times: List<Int>,
   held: List<Held> = [],
   peak_fill: Int = 0,
@@ -23,29 +23,29 @@ data ModelStore {
   refused: List<Int> = [],
 }
 
-fn finish_times(device: Device) -> List<Int> {
+fn finish_times(instrument: Instrument) -> List<Int> {
   var times = List<Int>()
-  for window in device.windows {
+  for observation in instrument.observations {
     var bits = 0
-    for now in window.start..window.end {
-      bits += window.rate
-      while bits >= device.packet_size * 8 {
-        bits -= device.packet_size * 8
+    for now in observation.start..observation.end {
+      bits += observation.rate
+      while bits >= instrument.packet_size * 8 {
+        bits -= instrument.packet_size * 8
         times.push(now + 1)
       }
     }
 
-    if bits > 0 { times.push(window.end) }
+    if bits > 0 { times.push(observation.end) }
   }
 
   times
 }
 
-fn ModelStore.slots(self) -> Int { @device.size / @device.packet_size }
+fn ModelStore.slots(self) -> Int { @instrument.size / @instrument.packet_size }
 
 fn ModelStore.record(edit self, now: Int) {
   while @finish_times.get(@produced) == now {
-    if @held.size == @slots() and @device.is_protected {
+    if @held.size == @slots() and @instrument.is_protected {
       @refused.push(@produced)
     } else {
       if @held.size == @slots() {
@@ -89,17 +89,17 @@ fn ModelStore.rank(self) -> (Int, F64) {
 
 data Model { stores: List<ModelStore>, contacts: List<ContactOutcome> = [], bit_clock: Int = 0 }
 
-fn Model.send_for_a_second(edit self, now: Int, contact: Window, fades: [Window]) {
+fn Model.send_for_a_second(edit self, now: Int, contact: Contact, fades: [Fade]) {
   @bit_clock = max(@bit_clock, now * contact.rate)
   edit outcome = @contacts[@contacts.size - 1]
   for index in List.filled_by(@stores.size, i => i).sorted_by(i => @stores[i].rank()) {
     edit store = @stores[index]
     edit share = outcome.shares[index]
     while @bit_clock < (now + 1) * contact.rate and store.next_to_send() is some(at) {
-      (start, end) = (@bit_clock, @bit_clock + store.device.packet_size * 8)
+      (start, end) = (@bit_clock, @bit_clock + store.instrument.packet_size * 8)
       if end > contact.end * contact.rate { break }
       @bit_clock = end
-      outcome.carried += store.device.packet_size
+      outcome.carried += store.instrument.packet_size
       if store.held[at].state == :requested { share.repeats += 1 } else { share.new += 1 }
       store.held[at].news_bits = end + (contact.delay else 0) * contact.rate
       store.held[at].rate = contact.rate
@@ -114,7 +114,7 @@ fn Model.send_for_a_second(edit self, now: Int, contact: Window, fades: [Window]
   }
 }
 
-fn reports_at(contact: Window, now: Int) -> Bool {
+fn reports_at(contact: Contact, now: Int) -> Bool {
   if not contact.has_uplink or now < contact.start or now > contact.end { return false }
   now == contact.start
     or now == contact.end
@@ -122,7 +122,11 @@ fn reports_at(contact: Window, now: Int) -> Bool {
 }
 
 fn model_of(world: World) -> Model {
-  stores = world.devices.map(device => ModelStore { device, finish_times: finish_times(device) })
+  stores = world.instruments.map(instrument => ModelStore {
+    instrument,
+    finish_times: finish_times(instrument),
+  })
+
   var model = Model { stores }
   for now in 0..120 {
     for edit store in model.stores { store.record(now) }
@@ -171,7 +175,7 @@ fn expect_agreement(world: World, detail: Detail) {
     expect store.fill() == expected.held.size
     expect outcome.stores[index].peak_fill == expected.peak_fill
     lost_packets = expected.overwritten.size + expected.refused.size
-    expect outcome.stores[index].lost_bytes == lost_packets * expected.device.packet_size
+    expect outcome.stores[index].lost_bytes == lost_packets * expected.instrument.packet_size
   }
 }
 

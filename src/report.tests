@@ -21,11 +21,11 @@ fn expected_contacts(world: World, outcome: Outcome) -> List<Text> {
     station = if contact.has_uplink { "ground" } else { "ground (no uplink)" }
     heading =
       "{clock(contact.start)} {station} {rough_size(done.carried)} of {rough_size(capacity)} "
-    for index, device in world.devices {
+    for index, instrument in world.instruments {
       share = done.shares[index]
-      slots = device.size / device.packet_size
+      slots = instrument.size / instrument.packet_size
       sizes = [share.new, share.repeats, share.missed].map(
-        count => size_or_dash(count * device.packet_size)
+        count => size_or_dash(count * instrument.packet_size)
       )
       fills = "{share.fill_before * 100 / slots}% {share.fill_after * 100 / slots}%"
       rows.push("{if index == 0 { heading } else { "" }}s{index} {sizes.join(" ")} {fills}")
@@ -55,15 +55,16 @@ test "the report shows every contact, count and lost range of the outcome" {
     expect rows_of(text, "Contacts") == expected_contacts(world, outcome)
 
     var range_count = 0
-    for index, device in world.devices {
+    for index, instrument in world.instruments {
       store = outcome.stores[index].store
       (overwritten, refused) = (store.overwritten, store.refused)
       counts = [store.produced, store.confirmed, store.stored(), overwritten.total, refused.total]
       printed = counts.map(count => count.with_commas()).join(" ")
       expect rows_of(text, "Stores")[index].ends_with("% {printed}")
-      expect printed_ranges(text, index, "overwritten", device.packet_size)
+      expect printed_ranges(text, index, "overwritten", instrument.packet_size)
         == overwritten.runs.into_list()
-      expect printed_ranges(text, index, "refused", device.packet_size) == refused.runs.into_list()
+      expect printed_ranges(text, index, "refused", instrument.packet_size)
+        == refused.runs.into_list()
       range_count += overwritten.runs.size + refused.runs.size
       if overwritten.runs.size + refused.runs.size > 1 { stores_with_several_ranges += 1 }
     }
@@ -91,9 +92,9 @@ test "with no suggestion, the advice names just the short stores, in order and e
   for seed in 0..300 {
     world = worlds.random_world_with_least_sizes(u64(seed))
     var short = List<(Text, Int, Int)>()
-    for index, device in world.devices {
-      if device.least is some(least) and device.size < least {
-        short.push(("s{index}", device.size, least))
+    for index, instrument in world.instruments {
+      if instrument.least is some(least) and instrument.size < least {
+        short.push(("s{index}", instrument.size, least))
       }
     }
 

@@ -1,53 +1,72 @@
 // Small random plans for tests, in which stores often overflow and packets are often missed.
 import random
 
-pub data Window {
+// These are the lines of a plan's text. They aren't the program's types of the same names, so that
+// a test's answer doesn't depend on how the program reads a plan.
+pub data Observation { start: Int, end: Int, rate: Int }
+
+pub data Instrument {
+  size: Int,
+  packet_size: Int,
+  is_protected: Bool,
+  observations: List<Observation>,
+  least: Int? = none,
+}
+
+pub data Contact {
   start: Int,
   end: Int,
-  rate: Int = 0,
+  rate: Int,
   has_uplink: Bool = true,
   delay: Int? = none,
   reports: Int? = none,
 }
 
-pub data Device {
-  size: Int,
-  packet_size: Int,
-  is_protected: Bool,
-  windows: List<Window>,
-  least: Int? = none,
-}
+pub data Fade { start: Int, end: Int }
 
-pub data World { devices: List<Device>, contacts: List<Window>, fades: List<Window> }
+pub data World { instruments: List<Instrument>, contacts: List<Contact>, fades: List<Fade> }
 
-fn random_windows(edit rng: random.Rng, max_rate: Int) -> List<Window> {
-  var windows = List<Window>(), end = 0
+// Starts and ends that are in order, and don't overlap.
+fn random_times(edit rng: random.Rng) -> List<(Int, Int)> {
+  var times = List<(Int, Int)>(), end = 0
   for _ in 0..rng.below(9) {
     start = end + rng.below(9)
     end = start + 1 + rng.below(6)
-    rate = 1 + rng.below(max_rate)
-    windows.push(Window { start, end, rate, has_uplink: rng.below(4) > 0 })
+    times.push((start, end))
   }
 
-  windows
+  times
+}
+
+fn random_observations(edit rng: random.Rng, max_rate: Int) -> List<Observation> {
+  times = random_times(edit rng)
+  times.map(((start, end)) => Observation { start, end, rate: 1 + rng.below(max_rate) })
+}
+
+fn random_contacts(edit rng: random.Rng) -> List<Contact> {
+  times = random_times(edit rng)
+  times.map(((start, end)) => {
+    Contact { start, end, rate: 1 + rng.below(2500), has_uplink: rng.below(4) > 0 }
+  })
 }
 
 pub fn random_world(seed: u64) -> World {
-  var rng = random.new(seed), devices = List<Device>()
+  var rng = random.new(seed), instruments = List<Instrument>()
   for _ in 0..=rng.below(4) {
     packet_size = 18 + rng.below(40)
     size = packet_size + rng.below(900)
     is_protected = rng.below(2) == 0
-    devices.push(Device { size, packet_size, is_protected, windows: random_windows(edit rng, 900) })
+    observations = random_observations(edit rng, 900)
+    instruments.push(Instrument { size, packet_size, is_protected, observations })
   }
 
-  contacts = random_windows(edit rng, 2500)
+  contacts = random_contacts(edit rng)
   fades = List.filled_by(rng.below(9), _ => {
     start = rng.below(60)
-    Window { start, end: start + 1 + rng.below(3) }
+    Fade { start, end: start + 1 + rng.below(3) }
   })
 
-  World { devices, contacts, fades }
+  World { instruments, contacts, fades }
 }
 
 // The same world, but most of its contacts report while they last, and most have a delay, which may
@@ -69,13 +88,18 @@ pub fn random_world_with_news(seed: u64) -> World {
 // store's size, and together they may take all of the memory.
 pub fn random_world_with_least_sizes(seed: u64) -> World {
   var world = random_world_with_news(seed), rng = random.new(seed +% 1)
-  var free = world.devices.sum(device => device.size - device.packet_size)
-  for edit device in world.devices {
+  var free = world.instruments.sum(instrument => instrument.size - instrument.packet_size)
+  for edit instrument in world.instruments {
     if rng.below(4) == 0 { continue }
-    wanted = if rng.below(4) == 0 { device.size } else { 1 + rng.below(device.size * 3 / 2) }
-    least = min(wanted, device.packet_size + free)
-    device.least = least
-    free -= max(least - device.packet_size, 0)
+    wanted = if rng.below(4) == 0 {
+      instrument.size
+    } else {
+      1 + rng.below(instrument.size * 3 / 2)
+    }
+
+    least = min(wanted, instrument.packet_size + free)
+    instrument.least = least
+    free -= max(least - instrument.packet_size, 0)
   }
 
   world
@@ -85,15 +109,18 @@ pub fn random_world_with_least_sizes(seed: u64) -> World {
 // stores, most with room to spare. Some of those have a `least` just under their size.
 pub fn random_world_with_many_stores(seed: u64) -> World {
   var world = random_world_with_least_sizes(seed), rng = random.new(seed +% 2)
-  for edit device in world.devices { device.windows = random_windows(edit rng, 30_000) }
+  for edit instrument in world.instruments {
+    instrument.observations = random_observations(edit rng, 30_000)
+  }
+
   for _ in 0..=rng.below(20) {
     packet_size = 18 + rng.below(40)
     size = 1000 + rng.below(300)
-    world.devices.push(Device {
+    world.instruments.push(Instrument {
       size,
       packet_size,
       is_protected: rng.below(2) == 0,
-      windows: random_windows(edit rng, 300),
+      observations: random_observations(edit rng, 300),
       least: if rng.below(4) == 0 { size - rng.below(packet_size) } else { none },
     })
   }
@@ -101,28 +128,29 @@ pub fn random_world_with_many_stores(seed: u64) -> World {
   world
 }
 
-fn Window.times(self) -> Text { "at {@start}s for {@end - @start}s" }
+fn time_fields(start: Int, end: Int) -> Text { "at {start}s for {end - start}s" }
 
 pub fn World.plan_text(self) -> Text {
   var text = ""
-  for index, device in @devices {
-    mode = if device.is_protected { "protected" } else { "overwrite" }
-    text.add("store s{index} size {device.size}B packet {device.packet_size}B {mode}")
-    if device.least is some(least) { text.add(" least {least}B") }
+  for index, instrument in @instruments {
+    mode = if instrument.is_protected { "protected" } else { "overwrite" }
+    text.add("store s{index} size {instrument.size}B packet {instrument.packet_size}B {mode}")
+    if instrument.least is some(least) { text.add(" least {least}B") }
     text.add("\n")
-    for window in device.windows {
-      text.add("observe s{index} {window.times()} rate {window.rate}bps\n")
+    for each in instrument.observations {
+      text.add("observe s{index} {time_fields(each.start, each.end)} rate {each.rate}bps\n")
     }
   }
 
   for contact in @contacts {
     flag = if contact.has_uplink { "" } else { "no-uplink" }
-    text.add("contact ground {contact.times()} rate {contact.rate}bps {flag}")
+    times = time_fields(contact.start, contact.end)
+    text.add("contact ground {times} rate {contact.rate}bps {flag}")
     if contact.delay is some(delay) { text.add(" delay {delay}s") }
     if contact.reports is some(period) { text.add(" reports {period}s") }
     text.add("\n")
   }
 
-  for fade in @fades { text.add("fade {fade.times()}\n") }
+  for fade in @fades { text.add("fade {time_fields(fade.start, fade.end)}\n") }
   text
 }
