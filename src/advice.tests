@@ -1,11 +1,10 @@
 import random
-import ./plan_file
+import ./baseline { Baseline }
 import ./worlds { Contact, Instrument, Observation, World }
 
-fn suggestion_for(text: Str) -> Trial? {
-  plan = plan_file.parse(text)
-  suggest(plan, Trial.run(plan, plan.sizes))
-}
+fn Baseline.suggestion(self) -> Trial? { suggest(@plan, @current) }
+
+fn suggestion_for(text: Str) -> Trial? { Baseline.of(text).suggestion() }
 
 // A packet is 1kB, so 8kbps is one packet a second.
 test "it finds the only division that loses nothing" {
@@ -88,9 +87,8 @@ test "it finds a division that's known to lose nothing, whatever the stores' siz
   instruments[1].size += misplaced
   contacts =
     List.filled_by(orbits, i => Contact { start: i * 9 + 4, end: i * 9 + 5, rate: 1 << 50 })
-  plan = plan_file.parse(World { instruments, contacts, fades: [] }.plan_text())
-  current = Trial.run(plan, plan.sizes)
-  expect (suggest(plan, current) else current).lost() == 0
+  own = Baseline.of(World { instruments, contacts, fades: [] }.plan_text())
+  expect (own.suggestion() else own.current).lost() == 0
 }
 
 // Every store is protected, and some refuse packets, but the second has just the room to spare that
@@ -197,15 +195,15 @@ test "a suggestion that's copied into the plan does what it says, and does no ha
     worlds.random_world_with_news(seed),
     worlds.random_world_with_least_sizes(seed),
   )
-  plan = plan_file.parse(world.plan_text())
-  before = simulation.run(plan, plan.sizes, :packets)
-  suggestion = suggest(plan, Trial.of(plan, plan.sizes, before)) else return
+  own = Baseline.of(world.plan_text(), :packets)
+  suggestion = own.suggestion() else return
 
   for index, edit instrument in world.instruments { instrument.size = suggestion.sizes[index] }
-  new_plan = plan_file.parse(world.plan_text())
-  after = simulation.run(new_plan, new_plan.sizes, :packets)
-  expect new_plan.memory() == plan.memory()
-  expect Trial.of(new_plan, new_plan.sizes, after) == suggestion
+  copied = Baseline.of(world.plan_text(), :packets)
+  expect copied.plan.memory() == own.plan.memory()
+  expect copied.current == suggestion
+
+  (before, after) = (own.outcome, copied.outcome)
   expect (after.lost_bytes(), fullest(after)) < (before.lost_bytes(), fullest(before))
   for index, instrument in world.instruments {
     if instrument.least is some(least) { expect instrument.size >= least }
@@ -258,11 +256,10 @@ test "a suggestion that moves loss saves over a tenth of it" (seed: u64) {
     instruments.push(Instrument { size, packet_size, is_protected: false, observations })
   }
 
-  plan = plan_file.parse(World { instruments, contacts: [], fades: [] }.plan_text())
-  before = simulation.run(plan, plan.sizes, :pointers)
-  suggestion = suggest(plan, Trial.of(plan, plan.sizes, before)) else return
-  after = simulation.run(plan, suggestion.sizes, :pointers)
-  expect (before.lost_bytes() - after.lost_bytes()) * 10 > newly_lost(before, after)
+  own = Baseline.of(World { instruments, contacts: [], fades: [] }.plan_text())
+  suggestion = own.suggestion() else return
+  after = simulation.run(own.plan, suggestion.sizes, :pointers)
+  expect (own.outcome.lost_bytes() - after.lost_bytes()) * 10 > newly_lost(own.outcome, after)
 }
 
 // The 50B that `idle` can spare give ais a third slot, which saves 105B. Every slot after that
@@ -359,9 +356,8 @@ test "no plain move improves on the advice" (seed: u64) {
     worlds.random_world_with_least_sizes(seed),
     worlds.random_world_with_many_stores(seed),
   )
-  plan = plan_file.parse(world.plan_text())
-  own = simulation.run(plan, plan.sizes, :pointers)
-  sizes = suggest(plan, Trial.of(plan, plan.sizes, own))?.sizes else plan.sizes
+  Baseline { plan, outcome: own, current } = Baseline.of(world.plan_text())
+  sizes = suggest(plan, current)?.sizes else plan.sizes
   advised = simulation.run(plan, sizes, :pointers)
   for division in plain_divisions(world, sizes, advised) {
     moved = simulation.run(plan, division, :pointers)

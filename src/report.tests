@@ -1,6 +1,6 @@
 // Reads the printed report back. The model checks the outcome, and these check that it's what the
 // operator is shown.
-import ./plan_file
+import ./baseline { Baseline }
 import ./worlds { World }
 
 // The rows below a section's title and headings, with one space between their cells.
@@ -49,8 +49,7 @@ test "the report shows every contact, count and lost range of the outcome" {
   var stores_with_several_ranges = 0
   for seed in 0..300 {
     world = worlds.random_world(u64(seed))
-    plan = plan_file.parse(world.plan_text())
-    outcome = simulation.run(plan, plan.sizes, :pointers)
+    Baseline { plan, outcome, .. } = Baseline.of(world.plan_text())
     text = outcome_text(plan, outcome)
     expect rows_of(text, "Contacts") == expected_contacts(world, outcome)
 
@@ -77,12 +76,11 @@ test "the report shows every contact, count and lost range of the outcome" {
 
 test "what the contacts can carry counts toward whether a division could be enough" {
   seconds = each(2, 3)
-  plan = plan_file.parse("""
+  Baseline { plan, current, .. } = Baseline.of("""
     store a size 2kB packet 1kB overwrite
     observe a at 0s for 5s rate 8kbps
     contact Kiruna at 1s for {seconds}s rate 8kbps
     """)
-  current = Trial.of(plan, plan.sizes, simulation.run(plan, plan.sizes, :pointers))
   expect advice_text(plan, current, none).contains("produce 1kB more") == (seconds == 2)
   expect advice_text(plan, current, none).contains("No division can") == (seconds == 2)
 }
@@ -98,8 +96,7 @@ test "with no suggestion, the advice names just the short stores, in order and e
       }
     }
 
-    plan = plan_file.parse(world.plan_text())
-    current = Trial.of(plan, plan.sizes, simulation.run(plan, plan.sizes, :pointers))
+    Baseline { plan, current, .. } = Baseline.of(world.plan_text())
     text = advice_text(plan, current, none)
     lines = text.lines()
     expect lines.filter_map(line => read_short_store(line)) == short
