@@ -1,15 +1,12 @@
 #!/bin/sh
 # Runs the built program's search on plans with many stores, at their real sizes.
 set -eu
+. "$(dirname "$0")/helpers.sh"
 
 # Runs the plan on standard input, and fails unless its advice has this text, and comes in time.
 expect_advice() {
-  code=0
-  timeout 60 "$PROGRAM" --quick - > out 2>&1 || code=$?
-  if [ "$code" != 1 ] || ! grep -qF -- "$1" out; then
-    echo "expected '$1', but got exit code $code: $(grep 'better division' out)"
-    exit 1
-  fi
+  expect_exit 1 timeout 60 "$PROGRAM" --quick -
+  expect_text out "$1"
 }
 
 # Prints the lines this many times, with a number in place of each N.

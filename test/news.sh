@@ -2,16 +2,7 @@
 # Runs the built program on large plans with a lot of news on its way. Each takes a few seconds at
 # most, and would take minutes if a report looked at all of that news.
 set -eu
-
-# Runs the plan on standard input, and fails unless it reports in time. The argument describes it.
-expect_quick() {
-  code=0
-  timeout 30 "$PROGRAM" --quick --no-advice - > out 2>&1 || code=$?
-  if [ "$code" -gt 1 ]; then
-    echo "$1: exit code $code, where 124 means that it took too long: $(tail -n 5 out)"
-    exit 1
-  fi
-}
+. "$(dirname "$0")/helpers.sh"
 
 for i in 0 1 2 3 4 5 6 7; do
   echo "store s$i size $((1 + i * 7))GB packet 1kB overwrite"

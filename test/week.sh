@@ -1,6 +1,7 @@
 #!/bin/sh
 # Runs a week of real packets, about 19GB, through the built program, and then follows its advice.
 set -eu
+. "$(dirname "$0")/helpers.sh"
 
 cat > stores <<PLAN
 store camera size 300MB packet 4kB overwrite
@@ -19,13 +20,16 @@ fade at 83m for 20s every 384m times 26
 PLAN
 cat stores events > plan
 
-code=0
-"$PROGRAM" plan > packets || code=$?
-[ "$code" = 1 ]
-code=0
-"$PROGRAM" --quick plan > pointers || code=$?
-[ "$code" = 1 ]
-cmp packets pointers
+# Runs a plan that loses data, with real packets and with --quick, and expects the same report from
+# both. It's saved in the file packets.
+expect_same_report() {
+  expect_exit 1 "$PROGRAM" "$1"
+  mv out packets
+  expect_exit 1 "$PROGRAM" --quick "$1"
+  cmp packets out
+}
+
+expect_same_report plan
 
 # In the printed report, each store's counts add up, and its lost ranges cover all that it lost.
 tr -d , < packets | awk '
@@ -44,20 +48,18 @@ tr -d , < packets | awk '
     exit wrong || stores != 4 || ranges < 50
   }'
 
-grep -qx 'A better division of the 500MB loses nothing' packets
+expect_line packets 'A better division of the 500MB loses nothing'
 tail -n 4 packets | paste stores - | awk '{ print $1, $2, $3, $10, $5, $6, $7 }' > better
-cat better events | "$PROGRAM" --no-advice - > after
-grep -qx 'Nothing is lost.' after
+cat better events | expect_exit 0 "$PROGRAM" --no-advice -
+expect_line out 'Nothing is lost.'
 
 # A `least` changes only the advice, which would otherwise shrink the health store.
-sed '/^store health/s/$/ least 80MB/' plan | "$PROGRAM" - > with_least || [ $? = 1 ]
-[ "$(head -n -6 with_least)" = "$(head -n -6 packets)" ]
+sed '/^store health/s/$/ least 80MB/' plan | expect_exit 1 "$PROGRAM" -
+[ "$(head -n -6 out)" = "$(head -n -6 packets)" ]
 tail -n 1 packets | grep -qv '^health  *80MB  *80MB '
-tail -n 1 with_least | grep -q '^health  *80MB  *80MB '
+tail -n 1 out | grep -q '^health  *80MB  *80MB '
 
 # Real packets and pointers also agree when reports come during the passes, and news takes time.
 sed '/Svalbard/s/$/ reports 1s delay 2s/; /Troll/s/$/ delay 3h/' plan > with_news
-"$PROGRAM" with_news > packets || [ $? = 1 ]
-"$PROGRAM" --quick with_news > pointers || [ $? = 1 ]
-cmp packets pointers
+expect_same_report with_news
 grep -q '^A better division of the 500MB' packets
