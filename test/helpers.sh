@@ -29,6 +29,9 @@ expect_line() {
 }
 
 # Runs the plan on standard input, and fails unless it reports in time. The argument describes it.
+# The limit is on CPU time, since the scripts run side by side and others use every core. Going past
+# it gives exit code 137. The timeout is for a run that hangs.
 expect_quick() {
-  (expect_exit '[01]' timeout 30 "$PROGRAM" --quick --no-advice -) || fail "the plan was: $1"
+  (ulimit -t 30 && expect_exit '[01]' timeout 120 "$PROGRAM" --quick --no-advice -) ||
+    fail "the plan was: $1"
 }

@@ -1,6 +1,6 @@
 #!/bin/sh
-# Runs the built program on large plans with a lot of news on its way. Each takes a few seconds at
-# most, and would take minutes if a report looked at all of that news.
+# Runs the built program on large plans with a lot of news on its way. The slowest takes about 15
+# seconds, and they would take minutes if a report looked at all of that news.
 set -eu
 . "$(dirname "$0")/helpers.sh"
 
