@@ -93,3 +93,13 @@ fn score(plan: Plan, current: Trial, trial: Trial) -> Score {
     crowding,
   }
 }
+
+// Whether the trial is better than the plan's own sizes, at no cost to a protected store.
+fn is_improvement(plan: Plan, current: Trial, trial: Trial) -> Bool {
+  claim result == (trial.spares_protected(plan, current) and trial.beats(current, current))
+
+  then = score(plan, current, trial)
+  if then.extra_protected_loss > 0 { return false }
+  now = score(plan, current, current)
+  (then.counted_loss, then.peak_percent) < (now.counted_loss, now.peak_percent)
+}

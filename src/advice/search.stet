@@ -61,12 +61,5 @@ fn Search.suggestion(self) -> Trial? {
   claim if result is some(better) { better == @best }
 
   // Bringing a store up to its least size may have cost more than the search could win back.
-  best = @score(@best)
-  if best.extra_protected_loss > 0 { return none }
-  now = @score(@current)
-  if (best.counted_loss, best.peak_percent) < (now.counted_loss, now.peak_percent) {
-    @best
-  } else {
-    none
-  }
+  if is_improvement(@plan, @current, @best) { @best } else { none }
 }
