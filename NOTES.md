@@ -22,15 +22,12 @@ README.md explains the terms, such as news, least size and plain move, and cites
 - `reports` and `delay` can each be longer than their contact.
 - Least sizes that add up to more than the memory are a mistake in the whole plan, even with `--no-advice`, so the message gives both totals exactly, and names no line.
 - The plan ends with its last observation or contact, even if news is still on its way. Packets that are still stored then don't count as lost.
-- A plan has at most 2,047 stores, which is what a packet's header can tell apart. Each of its numbers, its total memory and its total bits are at most 10^18, so that no count overflows.
-- With its repeats counted, a plan has at most 10 million observations, contacts and fades. Its contacts times its stores are at most 2 million, and its seconds of contact times its stores at most 10^11. The line that goes past a limit is a mistake in the plan.
-- Without `--quick`, a plan is refused if its stores would take more than about five sixths of the computer's memory. Slots that the schedule would never reach don't count.
 
 ### Packets and stores
 - Rates and packet sizes include a packet's 18 bytes of headers and checksum. What's left at the end of an observation is padded to a whole packet.
 - A store holds whole packets, and any bytes left over are unused.
 - Each instrument's packets are numbered from 0, including those that were refused. A lost range includes both of its ends.
-- A packet counts as confirmed once it arrives intact, even if it's overwritten, or the plan ends, before the satellite hears so.
+- A confirmed packet still counts as confirmed if it's overwritten, or the plan ends, before the satellite hears so.
 - A missed packet is never repeated once it's overwritten.
 
 ### Time and the link
@@ -38,7 +35,7 @@ README.md explains the terms, such as news, least size and plain move, and cites
 - Within a second, finished packets are recorded first, then the ground reports, and then packets are sent.
 - The link goes by the overflow time even where that can't save the store. So a full store whose instrument is off can wait, but a full protected store that's recording can take the whole of a contact with no uplink, while another overwrites data that the contact could have carried. And while a store waits for a report, it can overwrite a missed packet before its overflow time. Stores that would overflow in the same second, or never before the plan ends, go in order of the share of their slots that's backlog, and then in the plan's order.
 - A packet may run on into a contact's next second, but it isn't started unless it would end within the contact. It's copied out as it starts, so overwriting its slot after that doesn't harm it.
-- A report tells news that's ready at its very instant. A repeat has its own news, with the delay of the contact that carried it.
+- A report includes news that becomes ready at that same instant. A repeat has its own news, with the delay of the contact that carried it.
 - A fade doesn't affect the uplink, and one outside any contact does nothing.
 
 ### What's printed

@@ -1,5 +1,5 @@
 #!/bin/sh
-# Runs the built program on plans at the limits in NOTES.md, and just past them.
+# Runs the built program on plans at the limits in README.md, and just past them.
 set -eu
 . "$(dirname "$0")/helpers.sh"
 
