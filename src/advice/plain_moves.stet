@@ -16,8 +16,8 @@ fn all_plain_moves(store_count: Int) -> List<PlainMove> {
 }
 
 // What a store has left once a plain move has cut it.
-fn size_after_cut(size: Int, least: Int, store: StoreTrial, cut: Cut) -> Int {
-  if store.lost > 0 { size } else { min(size, max(store.peak_size * cut.times_peak, least)) }
+fn size_after_cut(size: Int, least_size: Int, store: StoreTrial, cut: Cut) -> Int {
+  if store.lost > 0 { size } else { min(size, max(store.peak_size * cut.times_peak, least_size)) }
 }
 
 // Returns none if the receiver loses nothing, or the move frees no room.
